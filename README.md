@@ -1,0 +1,3 @@
+# Clay Figures Under a Strobe
+
+A turntable toy for the terminal. SPEC.md describes it.
