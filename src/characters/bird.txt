@@ -1,0 +1,12 @@
+\   /
+ \v/
+next
+
+--v--
+next
+
+ /v\
+/   \
+next
+
+~-v-~

@@ -1,0 +1,18 @@
+
+
+_@v@_
+next
+
+ @v@
+<( )>
+next
+ @O@
+\( )/
+ ! !
+next
+\@O@/
+ ( )
+next
+
+\@v@/
+_/ \_

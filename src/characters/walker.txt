@@ -1,0 +1,15 @@
+ O
+/|\
+/ \
+next
+ O
+(|\
+ |\
+next
+ O
+ |)
+ |>
+next
+ O/
+/|
+/ >

@@ -1,0 +1,59 @@
+fn is_refused(text: Str, line_number: Int, mistake: Mistake) -> Bool {
+  _ = read_poses(text) catch e { return e == BadDrawing { line_number, mistake } }
+  false
+}
+
+test "poses are split at next, and keep the blank lines above them" {
+  expect read_poses("\n o  \n/\\\n\nnext\n o\n||\n") == [["", " o", "/\\"], [" o", "||"]]
+}
+
+test "a file from another editor reads the same" {
+  expect read_poses("\u{feff}a\r\n Next \r\nb\r\nNEXT\r\n\r\n") == [["a"], ["b"]]
+}
+
+test "the largest character is accepted" {
+  pose = "############\n".repeat(6)
+  character = Character.new("wall", read_poses("{pose}next\n".repeat(24)))
+  expect (character.poses.size, character.columns, character.rows) == (24, 12, 6)
+}
+
+test "a mistake is reported with its line" {
+  expect is_refused("", 1, :blank_pose)
+  expect is_refused("next\na", 1, :blank_pose)
+  expect is_refused("a\nnext\n \nnext\nb", 3, :blank_pose)
+  expect is_refused("a\nnext\nb\n1234567890123", 4, :too_wide)
+  expect is_refused("猫猫猫猫猫猫猫", 1, :too_wide)
+  expect is_refused("a\nnext\n\n\n\n\n\nb\nc", 9, :too_tall)
+  expect is_refused("a\nnext\n".repeat(25), 49, :too_many_poses)
+  expect is_refused("a\n\tb", 2, :hidden_character)
+  expect is_refused("\x1b[2J", 1, :hidden_character)
+}
+
+test "only the margin that all the poses share is cut off" {
+  character = Character.new("dot", read_poses("   o\nnext\n\n  o"))
+  expect character.poses == [[" o"], ["", "o"]] and character.columns == 2 and character.rows == 2
+}
+
+table Piece | text: Str {
+  space     | " "
+  stroke    | "/"
+  wide      | "猫"
+  accent    | "\u{301}"
+  new_line  | "\n"
+  divider   | "\nnext\n"
+}
+
+test "a drawing that's accepted fits the limits, and loses no mark" (pieces: List<Piece>) {
+  text = pieces.map(piece => piece.text).join("")
+  character = Character.new("any", read_poses(text) catch _ { return })
+  expect character.columns <= max_pose_columns and character.rows <= max_pose_rows
+
+  marks = character.poses.map(pose => pose.join("")).join("").replace(" ", "")
+  expect marks == text.replace("next", "").replace("\n", "").replace(" ", "")
+}
+
+test "any text is read or refused" (text: Text) {
+  _ = Character.new("any", read_poses(text) catch _ { return })
+}
+
+expect built_in().map(character => character.poses.size) == [4, 5, 3, 4]
