@@ -12,7 +12,7 @@ pub type Prediction = follows(Landing) | ambiguous(clockwise: Landing, countercl
 
 // Where the figure that many places away lands. Counting on past the end of the ring comes back to
 // the same figures, a turn earlier or later.
-spec fn offset_of(places: Int, step: Travel, count: FigureCount) -> Int {
+pub spec fn offset_of(places: Int, step: Travel, count: FigureCount) -> Int {
   step - places * gap(count)
 }
 

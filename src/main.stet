@@ -6,6 +6,8 @@ import io
 import screen_io { ScreenIo }
 import terminal
 import extra/term_ui as ui
+import ./drawings
+import ./rings { Ring }
 import ./strobe { Strobe }
 import ./turntable { Turntable }
 import ./view
@@ -31,7 +33,7 @@ fn run_on_screen(edit turntable: Turntable) -> ui.Ending {
 
 fn main() -> u8 {
   _ = cli.read<Options>("strobe") catch e { return cli.report(e) }
-  var turntable = Turntable.new(Strobe {})
+  var turntable = Turntable.new(Strobe {}, [Ring.new(drawings.built_in()[0], 12)])
   ending = run_on_screen(edit turntable) catch e {
     return io.report(1, "strobe: can't use the terminal: {e}")
   }

@@ -9,7 +9,7 @@ pub const whole_turn = 14_440_355_289_360_000
 
 pub const max_figures = 24
 
-// Notches clockwise from the front of the table.
+// Notches clockwise from the top of the screen.
 pub type Angle = Int where 0 <= it < whole_turn
 
 // How far something moves, in notches. Clockwise is positive, and it may be several turns.
