@@ -6,10 +6,7 @@ import io
 import screen_io { ScreenIo }
 import terminal
 import extra/term_ui as ui
-import ./drawings
-import ./rings { Ring }
-import ./strobe { Strobe }
-import ./turntable { Turntable }
+import ./app { App }
 import ./view
 
 // Shows clay figures on a turntable, under a strobe.
@@ -19,9 +16,9 @@ data Options is cli.Cli {}
 const time_to_stop = 5s
 
 // Takes over the terminal, runs the view until it ends, and then puts the terminal back.
-fn run_on_screen(edit turntable: Turntable) -> ui.Ending {
+fn run_on_screen(edit app: App) -> ui.Ending {
   (ending, received) = terminal.full_screen(time_to_stop, screen => with ScreenIo = screen.io() {
-    ui.run(edit turntable, (edit draft, edit provider) => with ui.View = edit provider {
+    ui.run(edit app, (edit draft, edit provider) => with ui.View = edit provider {
       view.show(edit draft)
     })
   })
@@ -33,8 +30,8 @@ fn run_on_screen(edit turntable: Turntable) -> ui.Ending {
 
 fn main() -> u8 {
   _ = cli.read<Options>("strobe") catch e { return cli.report(e) }
-  var turntable = Turntable.new(Strobe {}, [Ring.new(drawings.built_in()[0], 12)])
-  ending = run_on_screen(edit turntable) catch e {
+  var app = App.new()
+  ending = run_on_screen(edit app) catch e {
     return io.report(1, "strobe: can't use the terminal: {e}")
   }
 

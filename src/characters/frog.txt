@@ -1,18 +1,18 @@
 
 
-_@v@_
+@..@
 next
 
- @v@
-<( )>
+@..@
+<__>
 next
- @O@
-\( )/
- ! !
+@oo@
+(__)
+ !!
 next
-\@O@/
- ( )
+@OO@
+^  ^
 next
 
-\@v@/
-_/ \_
+@oo@
+/  \

@@ -1,5 +1,5 @@
-.
-next
 +
+next
+x
 next
 *

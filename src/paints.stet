@@ -1,0 +1,19 @@
+// The colors, which the table and the side strip share.
+import extra/tui { Color, Style }
+
+pub const room = Color.numbered(233)
+pub const table_top = Color.numbered(236)
+pub const rim = Color.numbered(94)
+pub const rim_mark = Color.numbered(196)
+
+pub const plain = Style { color: :numbered(252), background: room }
+pub const faint = Style { color: :numbered(245), background: room }
+pub const watched = Style { color: :numbered(226), background: room, bold: true }
+pub const next = Style { color: :numbered(51), background: room }
+
+// Each ring has its own color of clay, from the outside in.
+const clay_colors: [u8; 3] = [209, 114, 183]
+
+pub fn clay(ring_index: Size) -> Style {
+  Style { color: :numbered(clay_colors[ring_index]), background: room }
+}

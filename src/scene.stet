@@ -1,0 +1,139 @@
+// Draws the turntable from above. This is the only place where an angle is rounded, and nothing
+// that's rounded here is kept, so the same angle is always the same cell.
+import math { tau }
+import extra/tui { Color, Frame, Style }
+import ./drawings { Character, Pose }
+import ./paints
+import ./rings { Figure }
+import ./turns { Angle }
+import ./turntable { Turntable }
+
+// Lengths here are in rows, and a row is about this many columns long.
+const columns_per_row = 2.15
+const rim_width = 0.55
+const rim_mark_length = 2.0
+
+// Each ring's radius, as a share of the outer one's.
+const ring_shares = [1.0, 0.6, 0.22]
+
+data Disc { column: F64, row: F64, radius: F64 }
+
+// A figure that's ready to be drawn. The column and row are those of its top left corner.
+data Stand { row: Int, column: Int, position: Angle, ring_index: Size, figure: Figure }
+
+pub fn draw(edit frame: Frame, turntable: Turntable, selected: Size) {
+  disc = fit_disc(frame, turntable)
+  draw_disc(edit frame, disc, turntable.angle)
+  for stand in stands(disc, turntable) {
+    ring = turntable.rings[stand.ring_index]
+    style = Style { ..figure_style(turntable, stand, selected), background: paints.table_top }
+    draw_pose(
+      edit frame,
+      stand.column,
+      stand.row,
+      ring.character.poses[ring.pose_of(stand.figure)],
+      style,
+    )
+  }
+}
+
+// What's behind the figure shows to the left and right of each line, but not through it.
+pub fn draw_pose(edit frame: Frame, column: Int, row: Int, pose: Pose, style: Style) {
+  for below, line in pose {
+    indent = drawings.indent(line)
+    frame.put(column + indent, row + below, line[indent..], style)
+  }
+}
+
+// The distance from the middle of a figure to its corners.
+fn reach(character: Character) -> F64 {
+  (F64(character.columns) / columns_per_row).hypot(F64(character.rows)) / 2.0
+}
+
+// A huge window doesn't get a huge table, as the eye can't link small figures that are far apart.
+fn fit_disc(frame: Frame, turntable: Turntable) -> Disc {
+  column = F64(frame.columns) / 2.0
+  row = F64(frame.rows) / 2.0
+  var roomy = 0.0
+  for ring in turntable.rings { roomy = max(roomy, 8.0 + 5.0 * reach(ring.character)) }
+  Disc { column, row, radius: min(roomy, min(row, column / columns_per_row)) }
+}
+
+fn radians(angle: Angle) -> F64 { F64(angle) / F64(turns.whole_turn) * tau }
+
+// Each cell is two pixels, one above the other.
+fn draw_disc(edit frame: Frame, disc: Disc, angle: Angle) {
+  for row in 0..frame.rows {
+    for column in 0..frame.columns {
+      upper = disc.color_at(F64(column) + 0.5, F64(row) + 0.25, angle)
+      lower = disc.color_at(F64(column) + 0.5, F64(row) + 0.75, angle)
+
+      // The rim is always the glyph and not the background, so that it shows without colors too.
+      (glyph, color, background) = match (is_rim(upper), is_rim(lower)) {
+        (false, false) => (" ", upper, upper)
+        (true, true) => ("█", upper, upper)
+        (true, false) => ("▀", upper, lower)
+        (false, true) => ("▄", lower, upper)
+      }
+
+      frame.put(column, row, glyph, Style { color, background })
+    }
+  }
+}
+
+fn is_rim(color: Color) -> Bool { color == paints.rim or color == paints.rim_mark }
+
+// The rim has one mark on it, which has no neighbors to be mistaken for and so shows the real spin.
+fn Disc.color_at(self, column: F64, row: F64, angle: Angle) -> Color {
+  right = (column - @column) / columns_per_row
+  up = @row - row
+  distance = right.hypot(up)
+  if distance > @radius { return paints.room }
+  if distance < @radius - rim_width { return paints.table_top }
+
+  from_mark = (right - distance * radians(angle).sin()).hypot(up - distance * radians(angle).cos())
+  if from_mark < rim_mark_length / 2.0 { paints.rim_mark } else { paints.rim }
+}
+
+// The figures from back to front. The order depends on where they are and not on their numbers, so
+// the overlaps in a crowded, matched ring don't crawl around it.
+fn stands(disc: Disc, turntable: Turntable) -> List<Stand> {
+  outer_radius = max(disc.radius - rim_width - reach(turntable.rings[0].character), 0.0)
+  var stands = List<Stand>()
+  for ring_index, ring in turntable.rings {
+    radius = outer_radius * ring_shares[ring_index]
+    for figure in 0..ring.count {
+      position = ring.position(figure, turntable.angle)
+      column = disc.column + radius * radians(position).sin() * columns_per_row
+      row = disc.row - radius * radians(position).cos()
+      stands.push(Stand {
+        row: first_cell(row, ring.character.rows),
+        column: first_cell(column, ring.character.columns),
+        position,
+        ring_index,
+        figure,
+      })
+    }
+  }
+
+  stands.sorted_by(stand => (stand.row, stand.ring_index, stand.position))
+}
+
+// The nudge keeps mirror-image spots, which are often exactly between two cells, on the same row.
+fn first_cell(middle: F64, size: Size) -> Int {
+  (middle - F64(size) / 2.0 + 0.001).round().to_int() else panic("a frame's size is finite")
+}
+
+fn figure_style(turntable: Turntable, stand: Stand, selected: Size) -> Style {
+  if stand.ring_index != selected { return paints.clay(stand.ring_index) }
+
+  ring = turntable.rings[selected]
+  if stand.figure == ring.watched { return paints.watched }
+
+  is_next = match ring.next(turntable.strobe.step()) {
+    :one(figure) => stand.figure == figure
+    :either(one, other) => stand.figure == one or stand.figure == other
+  }
+
+  if is_next { paints.next } else { paints.clay(selected) }
+}

@@ -1,0 +1,63 @@
+import ./rings { Ring }
+import ./strobe { Strobe }
+import ./turns { FigureCount }
+
+fn table_of(drawing: Str, count: FigureCount, dials: Strobe) -> Turntable {
+  Turntable.new(dials, [Ring.new(Character.new("test", drawings.read_poses(drawing)), count)])
+}
+
+fn picture(turntable: Turntable, size: (Int, Int) = (47, 22)) -> Text {
+  var frame = Frame.new(size)
+  draw(edit frame, turntable, 0)
+  frame.text()
+}
+
+// The column and row of the first cell that shows this character.
+fn find(picture: Str, mark: Char) -> (Int, Int)? {
+  for row, line in picture.lines() {
+    if line.char_list().find(mark) is some(column) { return (column, row) }
+  }
+
+  none
+}
+
+test "a figure goes clockwise from the top" {
+  var turntable = table_of("X", 1, Strobe { turn_tenths: 4, flash_ms: 100 })
+  for expected in [(23, 1), (44, 11), (23, 20), (2, 11), (23, 1)] {
+    expect find(picture(turntable), 'X') == expected
+    turntable.flash()
+  }
+}
+
+test "a matched ring covers the same cells at every flash, even if it's crowded" {
+  count = each(1, 7, 13, 24)
+  var turntable =
+    table_of("abcdefgh\n ijklmn\nop    qr", count, Strobe { turn_tenths: count, flash_ms: 100 })
+  first = picture(turntable)
+  for _ in 0..50 {
+    turntable.flash()
+    expect picture(turntable) == first
+  }
+}
+
+test "each spot of a matched ring shows the poses in order" {
+  var turntable = table_of("A\nnext\nB\nnext\nC", 3, Strobe { turn_tenths: 3, flash_ms: 100 })
+  top = find(picture(turntable), 'A')
+  for pose in "BCAB".chars {
+    turntable.flash()
+    expect find(picture(turntable), pose) == top
+  }
+}
+
+test "every view has the same figures, in the same poses" (dials: Strobe) {
+  var turntable = table_of("(a)\nnext\n[b]\nnext\n<c>", 10, dials)
+  for _ in 0..3 {
+    turntable.flash()
+    view = picture(turntable)
+    expect (view.count("(a)"), view.count("[b]"), view.count("<c>")) == (4, 3, 3)
+  }
+}
+
+test "a frame of any size can be drawn" (columns: u8, rows: u8, count: FigureCount) {
+  _ = picture(table_of("############\n".repeat(6), count, Strobe {}), (Int(columns), Int(rows)))
+}
