@@ -8,6 +8,7 @@ pub const rim_mark = Color.numbered(196)
 
 pub const plain = Style { color: :numbered(252), background: room }
 pub const faint = Style { color: :numbered(245), background: room }
+pub const key = Style { color: :numbered(215), background: room, bold: true }
 pub const watched = Style { color: :numbered(226), background: room, bold: true }
 pub const next = Style { color: :numbered(51), background: room }
 

@@ -1,13 +1,70 @@
 // What the screen shows, and what each key does.
 import extra/term_ui as ui
+import extra/tui { Run, Style }
 import ./app { App }
+import ./paints
 import ./scene
 
 // This runs again after every key or timer, so the state only changes inside a handler.
 pub fn show(edit app: App) {
-  ui.canvas((edit frame) => scene.draw(edit frame, app.turntable, app.selected))
+  ui.column(height: :fill, style: paints.plain, () => {
+    ui.canvas((edit frame) => scene.draw(edit frame, app.turntable, app.selected))
+    dials_line(app)
+    keys_line(app)
+  })
 
   // A beat is one flash even if it comes late, so a slow terminal can't spoil the illusion.
-  if ui.every("flash", app.turntable.strobe.interval()) { app.flash() }
-  if ui.is_pressed(:char('q')) { ui.quit() }
+  if not app.is_paused and ui.every("flash", app.turntable.strobe.interval()) { app.flash() }
+  handle_keys(edit app)
+}
+
+fn handle_keys(edit app: App) {
+  if ui.is_pressed(:left) { app.add_turn_time(1) }
+  if ui.is_pressed(:right) { app.add_turn_time(-1) }
+  if ui.is_pressed(:up) { app.add_flash_time(1) }
+  if ui.is_pressed(:down) { app.add_flash_time(-1) }
+  if ui.is_pressed(:page_up) { app.add_flash_time(10) }
+  if ui.is_pressed(:page_down) { app.add_flash_time(-10) }
+  if ui.is_pressed(:tab) { app.select_next_ring() }
+  if is_typed("+=") { app.add_figures(1) }
+  if is_typed("-_") { app.add_figures(-1) }
+  if is_typed("mM") { app.match_ring() }
+  if is_typed("rR") { app.reverse_spin() }
+  if is_typed(" ") { app.toggle_pause() }
+  if is_typed("nN") { app.flash_once() }
+  if is_typed("qQ") { ui.quit() }
+}
+
+// Each key is listed with its shifted form, so that Shift and Caps Lock don't matter.
+fn is_typed(keys: Str) -> Bool { keys.char_list().any(key => ui.is_pressed(:char(key))) }
+
+fn dials_line(app: App) {
+  strobe = app.turntable.strobe
+  direction = if strobe.is_clockwise { "↻" } else { "↺" }
+  key_line(paints.plain, [
+    ("←→", "spin {direction} one turn in {strobe.turn_tenths / 10}.{strobe.turn_tenths % 10} s"),
+    ("↑↓", "flash every {strobe.flash_ms / 1000}.{(strobe.flash_ms % 1000).zero_pad(3)} s"),
+    ("+-", app.ring().count.with_noun("figure", "figures")),
+  ])
+}
+
+fn keys_line(app: App) {
+  key_line(paints.faint, [
+    ("Tab", "ring"),
+    ("m", "match"),
+    ("r", "reverse"),
+    ("Space", if app.is_paused { "play " } else { "pause" }),
+    ("n", "one flash"),
+    ("q", "quit"),
+  ])
+}
+
+fn key_line(style: Style, keys: [(Text, Text)]) {
+  var runs = List<Run>()
+  for (key, meaning) in keys {
+    runs.push(Run { text: " {key}", style: paints.key })
+    runs.push(Run { text: " {meaning} ", style })
+  }
+
+  ui.styled_text(runs, wraps: false)
 }

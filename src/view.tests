@@ -1,6 +1,13 @@
 // A Session runs the view with no terminal.
 import ./turns
 
+const up = "\x1b[A"
+const down = "\x1b[B"
+const right = "\x1b[C"
+const left = "\x1b[D"
+const page_up = "\x1b[5~"
+const page_down = "\x1b[6~"
+
 type Player { app: App, session: ui.Session }
 
 fn Player.new(size: (Int, Int) = (80, 24)) -> Player {
@@ -11,6 +18,11 @@ fn Player.new(size: (Int, Int) = (80, 24)) -> Player {
 
 fn Player.screen(edit self) -> Text {
   @session.render((edit provider) => with ui.View = edit provider { show(edit @app) }).text()
+}
+
+fn Player.press(edit self, keys: Str) -> Text {
+  @session.send_keys(keys)
+  @screen()
 }
 
 fn Player.wait(edit self, time: Duration) -> Text {
@@ -30,4 +42,50 @@ test "a late flash is still one step" {
   var player = Player.new()
   _ = player.wait(1s)
   expect player.app.turntable.angle == turns.gap(12)
+}
+
+test "the arrows turn the dials" {
+  var player = Player.new()
+  expect player.screen().contains("↻ one turn in 1.8 s") and player.screen().contains("0.150 s")
+  expect player.press(right + right + left).contains("one turn in 1.7 s")
+  expect player.press(up + up + down).contains("flash every 0.155 s")
+  expect player.press(page_up + page_up + page_down).contains("flash every 0.205 s")
+  expect player.press("r").contains("↺")
+  expect player.app.turntable.angle == 0
+}
+
+test "the flashes follow the interval dial" {
+  var player = Player.new()
+  _ = player.press(page_up)
+
+  // The flash that was already on its way keeps its time.
+  shown = player.wait(150ms)
+  expect player.wait(199ms) == shown
+  expect player.wait(1ms) != shown
+}
+
+test "plus and minus change only the chosen ring, from 1 figure to 24" {
+  var player = Player.new()
+  expect player.press("\t+=-").contains("11 figures")
+  expect player.app.turntable.rings.map(ring => Int(ring.count)) == [12, 11, 6]
+  expect player.press("+".repeat(30)).contains("24 figures")
+  expect player.press("-".repeat(30)).contains("1 figure")
+  expect player.press("\t\t").contains("12 figures")
+}
+
+test "m matches the chosen ring" {
+  var player = Player.new()
+  _ = player.press("\tM")
+  expect player.app.turntable.strobe.step() == turns.gap(10)
+}
+
+test "Space holds the view, and n moves on by one flash" {
+  var player = Player.new()
+  paused = player.press(" ")
+  expect player.wait(1m) == paused
+  stepped = player.press("n")
+  expect player.app.turntable.angle == turns.gap(12) and player.wait(1m) == stepped
+  _ = player.press(" ")
+  _ = player.wait(150ms)
+  expect player.app.turntable.angle == 2 * turns.gap(12)
 }
