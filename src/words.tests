@@ -1,0 +1,72 @@
+import ./drawings { Character }
+import ./strobe { Strobe }
+import ./turns { FigureCount }
+
+const twelfth = gap(12)
+
+// The walker has four poses.
+fn walkers(count: FigureCount) -> Ring { Ring.new(drawings.built_in()[0], count) }
+
+test "each illusion has its headline" {
+  expect headline(walkers(12), twelfth) == "Walks in place"
+  expect headline(walkers(12), 4 * twelfth) == "Stands frozen"
+  expect headline(walkers(13), twelfth) == "Drifts forward ↻"
+  expect headline(walkers(16), twelfth) == "Runs forward ↻"
+  expect headline(walkers(11), twelfth) == "Crawls backward ↺"
+  expect headline(walkers(8), twelfth) == "Runs backward ↺"
+  expect headline(walkers(6), twelfth) == "Splits! Direction: ambiguous"
+}
+
+test "forward and backward go by the real spin" {
+  expect headline(walkers(13), -twelfth) == "Drifts forward ↺"
+  expect headline(walkers(11), -twelfth) == "Crawls backward ↻"
+}
+
+test "the order of the poses is described" {
+  expect poses_sentence(walkers(12), twelfth) == "Poses in order."
+  expect poses_sentence(walkers(12), 5 * twelfth) == "Poses in order."
+  expect poses_sentence(walkers(12), 2 * twelfth) == "Poses jumbled."
+  expect poses_sentence(walkers(12), 3 * twelfth) == "Poses reversed."
+  expect poses_sentence(walkers(12), 4 * twelfth) == "The pose stays the same."
+  expect poses_sentence(walkers(11), twelfth) == "Poses in order, with a hiccup."
+  expect poses_sentence(walkers(11), -twelfth) == "Poses reversed, with a hiccup."
+}
+
+test "what's said of the poses is what a lap of flashes shows" (dials: Strobe, count: FigureCount) {
+  pose_count = each(1..=5)
+  var ring =
+    Ring.new(Character.new("dot", drawings.read_poses("o\nnext\n".repeat(pose_count))), count)
+  step = dials.step()
+  if ring.next(step) is :either(_, _) { return }
+
+  sentence = poses_sentence(ring, step)
+  var changes = List<Int>()
+  for _ in 0..count {
+    before = ring.pose_of(ring.watched)
+    ring.follow(step)
+    changes.push((ring.pose_of(ring.watched) - before).floor_mod(pose_count))
+  }
+
+  hiccups = if sentence.contains("hiccup") { 1 } else { 0 }
+  expect sentence.contains("the same") == changes.all(change => change == 0)
+  if sentence.contains("in order") { expect changes.count(change => change != 1) == hiccups }
+  if sentence.contains("reversed") {
+    expect changes.count(change => change != pose_count - 1) == hiccups
+  }
+}
+
+test "the explanation gives exact fractions" {
+  expect explanation(walkers(10), twelfth)
+    == "In the dark the table makes 1/12 of a turn, or 5/6 of a gap between figures. "
+      + "Another figure lands just 1/6 of a gap behind, so your eye jumps back to it."
+  expect explanation(walkers(18), twelfth).contains("1 1/2 gaps between figures. Two figures")
+  expect explanation(walkers(12), whole_turn).contains("1 turn, or 12 gaps")
+}
+
+test "the explanation doesn't speak of another figure when it's the same one" {
+  expect explanation(walkers(4), twelfth).ends_with("so you see the real spin.")
+  expect explanation(walkers(12), whole_turn).ends_with("comes right back to its spot.")
+  expect explanation(walkers(1), 11 * twelfth)
+    .contains("The same figure lands just 1/12 of a gap behind")
+  expect explanation(walkers(1), 6 * twelfth).contains("equally near both ways round")
+}
