@@ -4,11 +4,17 @@ import extra/tui { Run, Style }
 import ./app { App }
 import ./paints
 import ./scene
+import ./strip
+import ./words
 
 // This runs again after every key or timer, so the state only changes inside a handler.
 pub fn show(edit app: App) {
   ui.column(height: :fill, style: paints.plain, () => {
-    ui.canvas((edit frame) => scene.draw(edit frame, app.turntable, app.selected))
+    ui.row(height: :fill, gap: 1, padding: (1, 0), () => {
+      ui.canvas((edit frame) => scene.draw(edit frame, app.turntable, app.selected))
+      strip.show(app.turntable, app.selected)
+    })
+
     dials_line(app)
     keys_line(app)
   })
@@ -40,7 +46,7 @@ fn is_typed(keys: Str) -> Bool { keys.char_list().any(key => ui.is_pressed(:char
 
 fn dials_line(app: App) {
   strobe = app.turntable.strobe
-  direction = if strobe.is_clockwise { "↻" } else { "↺" }
+  direction = words.spin_arrow(strobe.is_clockwise)
   key_line(paints.plain, [
     ("←→", "spin {direction} one turn in {strobe.turn_tenths / 10}.{strobe.turn_tenths % 10} s"),
     ("↑↓", "flash every {strobe.flash_ms / 1000}.{(strobe.flash_ms % 1000).zero_pad(3)} s"),

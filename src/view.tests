@@ -50,7 +50,7 @@ test "the arrows turn the dials" {
   expect player.press(right + right + left).contains("one turn in 1.7 s")
   expect player.press(up + up + down).contains("flash every 0.155 s")
   expect player.press(page_up + page_up + page_down).contains("flash every 0.205 s")
-  expect player.press("r").contains("↺")
+  expect player.press("r").contains("spin ↺")
   expect player.app.turntable.angle == 0
 }
 

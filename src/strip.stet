@@ -1,0 +1,150 @@
+// The side strip, which predicts the next flash for the chosen ring and explains the illusion.
+import extra/term_ui as ui
+import extra/tui { Frame, Style }
+import ./eye { Landing }
+import ./paints
+import ./rings { Figure, Ring }
+import ./scene
+import ./turns { Travel }
+import ./turntable { Turntable }
+import ./words
+
+const min_columns = 31
+
+// The ruler shows a piece of the ring laid out straight, with clockwise to the right.
+const ruler_left = 6
+const ruler_half_width = 12
+const ruler_middle = ruler_left + ruler_half_width
+const ruler_gap = 10
+const ruler_rows = 4
+
+// The rows for everything but the list of rings, the poses and the ruler.
+const other_rows = 12
+
+// There's room for three poses of any ring, so choosing another ring doesn't move the table.
+fn columns_for(turntable: Turntable) -> Size {
+  var columns = min_columns
+  for ring in turntable.rings { columns = max(columns, 3 * (ring.character.columns + 1)) }
+  columns
+}
+
+pub fn show(turntable: Turntable, selected: Size) {
+  ring = turntable.rings[selected]
+  step = turntable.strobe.step()
+  ui.with_size(width: :fixed(columns_for(turntable)), (columns, rows) => {
+    for index, each_ring in turntable.rings { ring_line(each_ring, index, index == selected, step) }
+    ui.label("─".repeat(columns), style: paints.faint)
+    ui.label(words.headline(ring, step), style: paints.key)
+    ui.canvas(
+      height: :fixed(ring.character.rows + 1),
+      (edit frame) => draw_poses(edit frame, ring, step),
+    )
+    ui.label(words.poses_sentence(ring, step), style: paints.faint)
+    ui.label("")
+
+    // The explanation matters more than the ruler, if there isn't room for both.
+    if rows >= turntable.rings.size + ring.character.rows + ruler_rows + other_rows {
+      ui.canvas(height: :fixed(ruler_rows), (edit frame) => draw_ruler(edit frame, ring, step))
+    }
+
+    ui.text(words.explanation(ring, step))
+  })
+}
+
+fn ring_line(ring: Ring, index: Size, is_selected: Bool, step: Travel) {
+  style = Style { ..paints.clay(index), bold: is_selected }
+  pointer = if is_selected { "▸" } else { " " }
+  count = "{ring.count}".pad_start(2)
+  ui.row(gap: 1, () => {
+    ui.label("{pointer}{count} × {ring.character.name}", style: style, width: :fill)
+    ui.label(words.motion_name(eye.apparent_motion(step, ring.count)), style: style)
+  })
+}
+
+fn draw_poses(edit frame: Frame, ring: Ring, step: Travel) {
+  draw_card(edit frame, 0, "now", ring, ring.watched, paints.watched)
+  match ring.next(step) {
+    :one(figure) => draw_card(edit frame, 1, "next", ring, figure, paints.next)
+    :either(clockwise, counterclockwise) => {
+      draw_card(edit frame, 1, "next", ring, counterclockwise, paints.next)
+      draw_card(edit frame, 2, "or", ring, clockwise, paints.next)
+    }
+  }
+}
+
+fn draw_card(edit frame: Frame, slot: Size, title: Str, ring: Ring, figure: Figure, style: Style) {
+  width = frame.columns / 3
+  pose = ring.pose_of(figure)
+  caption = "{title} #{pose + 1}"
+  frame.put(slot * width + (width - caption.size) / 2, 0, caption, style)
+
+  column = slot * width + (width - ring.character.columns) / 2
+  scene.draw_pose(edit frame, column, 1, ring.character.poses[pose], style)
+}
+
+// Shows the pose numbers around the eye at this flash and the next, and the jump between them.
+fn draw_ruler(edit frame: Frame, ring: Ring, step: Travel) {
+  landings: List<Landing> = match eye.predict(step, ring.count) {
+    :follows(nearest) => [nearest]
+    :ambiguous(clockwise, counterclockwise) => [clockwise, counterclockwise]
+  }
+
+  jump = jump_columns(landings[0].offset, turns.gap(ring.count))
+  draw_ruler_line(edit frame, 0, "now", ring, 0, 0, [0], paints.watched)
+  draw_ruler_line(
+    edit frame,
+    2,
+    "next",
+    ring,
+    landings[0].places,
+    jump,
+    landings.map(it => it.places),
+    paints.next,
+  )
+
+  frame.put(0, 1, "eye", paints.faint)
+  line = "─".repeat(max(jump.abs() - 1, 0))
+  (start, path) = match jump {
+    0 => (0, "│")
+    _ if landings.size == 2 => (-jump, "┌{line}┴{line}┐")
+    _ if jump > 0 => (0, "└{line}┐")
+    else => (jump, "┌{line}┘")
+  }
+
+  frame.put(ruler_middle + start, 1, path, paints.plain)
+}
+
+// A slow drift mustn't be rounded to look like a match, nor a near tie to look like a tie.
+fn jump_columns(offset: Travel, gap: Travel) -> Int {
+  require gap > 0, 2 * offset.abs() <= gap
+
+  claim result.sign() == offset.sign()
+  claim (2 * result.abs() == ruler_gap) == (2 * offset.abs() == gap)
+
+  if offset == 0 { return 0 }
+  offset.sign() * max(offset.abs() * ruler_gap / gap, 1)
+}
+
+// The figure that's `places` from the watched one goes `shift` columns right of the middle, with
+// its neighbors on each side.
+fn draw_ruler_line(
+  edit frame: Frame,
+  row: Int,
+  title: Str,
+  ring: Ring,
+  places: Int,
+  shift: Int,
+  marked: [Int],
+  marked_style: Style,
+) {
+  frame.put(0, row, title, paints.faint)
+  frame.put(ruler_left, row, "·".repeat(2 * ruler_half_width + 1), paints.faint)
+  for neighbor in -1..=1 {
+    column = shift - neighbor * ruler_gap
+    if column.abs() >= ruler_half_width { continue }
+
+    style = if marked.has(places + neighbor) { marked_style } else { paints.plain }
+    pose = ring.pose_of(ring.figure_at(places + neighbor))
+    frame.put(ruler_middle + column, row, "{pose + 1}", style)
+  }
+}
