@@ -1,9 +1,9 @@
 // The state of the toy, and what a child can do to it.
-import ./drawings
+import ./drawings { Character }
 import ./rings { Ring }
 import ./strobe { Strobe }
 import ./turns { FigureCount }
-import ./turntable { Turntable }
+import ./turntable { Turntable, max_rings }
 
 pub type App {
   pub readonly turntable: Turntable,
@@ -12,12 +12,23 @@ pub type App {
 }
   claim @selected < @turntable.rings.size
 
-// The first view shows three illusions at once: one ring walks in place, one crawls backward and
-// one splits apart.
-pub fn App.new() -> App {
-  cast = drawings.built_in()
-  rings = [Ring.new(cast[0], 12), Ring.new(cast[1], 10), Ring.new(cast[2], 6)]
-  App { turntable: Turntable.new(Strobe {}, rings) }
+// With the built-in characters, these show three illusions at once: one ring walks in place, one
+// crawls backward and one splits apart.
+const usual_counts = [12, 10, 6]
+
+// Each loaded character gets a ring while there are rings left, and the outer one starts matched.
+pub fn App.new(loaded: [Character]) -> App {
+  cast = if loaded.is_empty() { drawings.built_in() } else { copy loaded }
+  rings = List.filled_by(min(cast.size, max_rings), index => new_ring(cast[index], index))
+  App { turntable: Turntable.new(Strobe {}.matched_to(rings[0].count), rings) }
+}
+
+// The ring holds a whole number of sets of poses, so that they play with no hiccup.
+fn new_ring(character: Character, index: Size) -> Ring {
+  is_large = character.columns > 7 or character.rows > 4
+  room = if is_large { usual_counts[index] / 2 } else { usual_counts[index] }
+  pose_count = character.poses.size
+  Ring.new(character, max(room / pose_count, 1) * pose_count)
 }
 
 pub fn App.flash(edit self) { @turntable.flash() }

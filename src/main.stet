@@ -1,4 +1,4 @@
-// strobe
+// strobe [FILE]...
 //
 // Shows a turntable under a strobe until the user quits.
 import cli
@@ -7,10 +7,14 @@ import screen_io { ScreenIo }
 import terminal
 import extra/term_ui as ui
 import ./app { App }
+import ./loading
 import ./view
 
-// Shows clay figures on a turntable, under a strobe.
-data Options is cli.Cli {}
+// Shows clay figures on a turntable, under a strobe. Each FILE holds small text drawings of a
+// character's poses, with a line that says "next" between them.
+data Options { files: List<cli.File> }
+
+Options is cli.Cli { files as "FILE" }
 
 // How long the program has to finish after a signal such as SIGTERM.
 const time_to_stop = 5s
@@ -29,8 +33,9 @@ fn run_on_screen(edit app: App) -> ui.Ending {
 }
 
 fn main() -> u8 {
-  _ = cli.read<Options>("strobe") catch e { return cli.report(e) }
-  var app = App.new()
+  options = cli.read<Options>("strobe") catch e { return cli.report(e) }
+  loaded = loading.load(options.files) catch e { return io.report(1, "strobe: {e.message}") }
+  var app = App.new(loaded)
   ending = run_on_screen(edit app) catch e {
     return io.report(1, "strobe: can't use the terminal: {e}")
   }

@@ -1,9 +1,10 @@
 // These tests run the real main on a fake terminal. Time is simulated, so waiting takes no time.
 import sockets { FakeSignals }
-import system { FakeEnv, FakeLog, FakeStdin, FakeStdout }
+import system { FakeDisk, FakeEnv, FakeLog, FakeStdin, FakeStdout }
 import unix { FakeTerminal }
 
 with Env = FakeEnv.new(),
+  Fs, Disk = FakeDisk.new(),
   Log = FakeLog.new(),
   Signals = FakeSignals.new(),
   Stdin = FakeStdin { input: [], stays_open: true },
@@ -34,4 +35,48 @@ test "the terminal is put back after SIGTERM" {
 test "it says so if there's no terminal" {
   Terminal.attached = false
   expect main() == 1 and Log.lines.any(line => line.contains("can't use the terminal"))
+}
+
+// Runs the program on these files, and quits after a second.
+fn run_with(files: [(Text, Text)]) -> u8 {
+  for (name, text) in files {
+    Fs.files[name] = copy text.bytes
+    Env.arguments.push(name)
+  }
+
+  Stdin.after(1s, "q")
+  main()
+}
+
+test "a file's poses are stood on the table" {
+  run_as_written()
+  expect run_with([("cat.txt", "=^.^=\nnext\n=^o^=\n")]) == 0
+  expect Stdout.out.contains("12 × cat") and Stdout.out.contains("=^o^=")
+}
+
+test "files with one drawing each are the poses of one character" {
+  run_as_written()
+  expect run_with([("sit.txt", "s1"), ("dog.txt", "d1\nnext\nd2"), ("hop.txt", "s2")]) == 0
+  expect Stdout.out.contains("12 × sit") and Stdout.out.contains("10 × dog")
+  expect Stdout.out.contains("s2") and not Stdout.out.contains("× hop")
+}
+
+test "a twenty-fifth single drawing is refused" {
+  run_as_written()
+  expect run_with(List.filled_by(25, i => ("{i + 1}.txt", "o"))) == 1
+  expect Log.lines == ["strobe: 25.txt: there are too many poses. A character can have 24"]
+}
+
+test "a bad drawing is reported before the screen is taken" {
+  run_as_written()
+  expect run_with([("cat.txt", "o\nnext\n1234567890123")]) == 1 and Stdout.out.is_empty()
+  expect Log.lines
+    == ["strobe: cat.txt, line 3: this line is too wide. A pose can be 12 columns across"]
+}
+
+test "a missing file is reported" {
+  run_as_written()
+  Env.arguments.push("cat.txt")
+  expect main() == 1
+  expect Log.lines == [`strobe: can't read "cat.txt": no such file or folder`]
 }

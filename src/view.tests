@@ -11,7 +11,7 @@ const page_down = "\x1b[6~"
 type Player { app: App, session: ui.Session }
 
 fn Player.new(size: (Int, Int) = (80, 24)) -> Player {
-  var player = Player { app: App.new(), session: ui.Session.new(size) }
+  var player = Player { app: App.new([]), session: ui.Session.new(size) }
   _ = player.screen()
   player
 }

@@ -1,0 +1,16 @@
+
+ /\_/\
+( o.o )
+ (")(")
+next
+
+
+ /\_/\
+(_-.-_)
+next
+ /\_/\
+( O.O )
+ /   \
+next
+ /\_/\
+\(^.^)/
