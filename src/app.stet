@@ -9,6 +9,8 @@ pub type App {
   pub readonly turntable: Turntable,
   pub readonly selected: Size = 0,  // the ring that the keys change
   pub readonly is_paused: Bool = false,
+  cast: List<Character>,                // the loaded characters, and then the built-in ones
+  cast_indexes: [Size; 3] = [0, 1, 2],  // which of them each ring has, or had last
 }
   claim @selected < @turntable.rings.size
 
@@ -18,9 +20,10 @@ const usual_counts = [12, 10, 6]
 
 // Each loaded character gets a ring while there are rings left, and the outer one starts matched.
 pub fn App.new(loaded: [Character]) -> App {
-  cast = if loaded.is_empty() { drawings.built_in() } else { copy loaded }
-  rings = List.filled_by(min(cast.size, max_rings), index => new_ring(cast[index], index))
-  App { turntable: Turntable.new(Strobe {}.matched_to(rings[0].count), rings) }
+  cast = copy loaded + drawings.built_in()
+  ring_count = if loaded.is_empty() { max_rings } else { min(loaded.size, max_rings) }
+  rings = List.filled_by(ring_count, index => new_ring(cast[index], index))
+  App { turntable: Turntable.new(Strobe {}.matched_to(rings[0].count), rings), cast }
 }
 
 // The ring holds a whole number of sets of poses, so that they play with no hiccup.
@@ -60,4 +63,20 @@ pub fn App.match_ring(edit self) {
 pub fn App.add_figures(edit self, more: i8) {
   count = FigureCount.of(@ring().count + more) else return
   @turntable.rings[@selected] = Ring.new(@ring().character, count)
+}
+
+pub fn App.swap_character(edit self) {
+  @cast_indexes[@selected] = (@cast_indexes[@selected] + 1) % @cast.size
+  @turntable.rings[@selected] = Ring.new(@cast[@cast_indexes[@selected]], @ring().count)
+}
+
+// Rings come and go on the inside, and the others stay as they are.
+pub fn App.set_ring_count(edit self, count: Size) {
+  require 1 <= count <= max_rings
+
+  @selected = min(@selected, count - 1)
+  @turntable.rings.truncate(count)
+  for index in @turntable.rings.size..count {
+    @turntable.rings.push(new_ring(@cast[@cast_indexes[index]], index))
+  }
 }

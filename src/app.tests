@@ -32,3 +32,22 @@ test "the first three characters get a ring each, and large ones get fewer figur
   ])
   expect app.summary() == "6 a, 9 b, 6 c"
 }
+
+test "a ring can take any character, loaded or built in, and keeps its number of figures" {
+  var app = App.new([character("mine", "o", 2)])
+  for name in ["walker", "frog", "spark", "bird", "mine"] {
+    app.swap_character()
+    expect app.summary() == "12 {name}"
+  }
+}
+
+test "rings come and go on the inside" {
+  var app = App.new([])
+  app.add_figures(1)
+  app.select_next_ring()
+  app.swap_character()
+  app.set_ring_count(1)
+  expect app.summary() == "13 walker" and app.selected == 0
+  app.set_ring_count(3)
+  expect app.summary() == "13 walker, 9 spark, 6 spark"
+}

@@ -5,6 +5,7 @@ import ./app { App }
 import ./paints
 import ./scene
 import ./strip
+import ./turntable
 import ./words
 
 // This runs again after every key or timer, so the state only changes inside a handler.
@@ -34,6 +35,11 @@ fn handle_keys(edit app: App) {
   if ui.is_pressed(:tab) { app.select_next_ring() }
   if is_typed("+=") { app.add_figures(1) }
   if is_typed("-_") { app.add_figures(-1) }
+  if is_typed("cC") { app.swap_character() }
+  for count in 1..=turntable.max_rings {
+    if is_typed("{count}") { app.set_ring_count(count) }
+  }
+
   if is_typed("mM") { app.match_ring() }
   if is_typed("rR") { app.reverse_spin() }
   if is_typed(" ") { app.toggle_pause() }
@@ -57,6 +63,7 @@ fn dials_line(app: App) {
 fn keys_line(app: App) {
   key_line(paints.faint, [
     ("Tab", "ring"),
+    ("c", "character"),
     ("m", "match"),
     ("r", "reverse"),
     ("Space", if app.is_paused { "play " } else { "pause" }),

@@ -89,3 +89,23 @@ test "Space holds the view, and n moves on by one flash" {
   _ = player.wait(150ms)
   expect player.app.turntable.angle == 2 * turns.gap(12)
 }
+
+test "c swaps the character, and a digit sets the number of rings" {
+  var player = Player.new()
+  expect player.press("ccc").contains("▸12 × bird")
+  expect not player.press("2").contains("spark")
+  expect player.press("3").contains("6 × spark")
+}
+
+test "any keys can be pressed, and none but n moves the table" (choices: List<u8>) {
+  var player = Player.new()
+  for choice in choices.first_items(40) {
+    events = player.session.active_events()
+    angle = player.app.turntable.angle
+    event = events[choice % events.size]
+    player.session.send_event(event)
+    _ = player.screen()
+    if event is not :key(:char('n' | 'N'), _) { expect player.app.turntable.angle == angle }
+    _ = player.wait(2s)
+  }
+}
