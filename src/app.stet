@@ -9,6 +9,7 @@ pub type App {
   pub readonly turntable: Turntable,
   pub readonly selected: Size = 0,  // the ring that the keys change
   pub readonly is_paused: Bool = false,
+  pub is_showing_help: Bool = false,
   cast: List<Character>,                // the loaded characters, and then the built-in ones
   cast_indexes: [Size; 3] = [0, 1, 2],  // which of them each ring has, or had last
 }

@@ -2,30 +2,49 @@
 import extra/term_ui as ui
 import extra/tui { Run, Style }
 import ./app { App }
+import ./help
 import ./paints
 import ./scene
 import ./strip
 import ./turntable
 import ./words
 
+// In less room than this, the figures pile up or the prediction is cut off.
+const min_columns = 64
+const min_rows = 18
+
 // This runs again after every key or timer, so the state only changes inside a handler.
 pub fn show(edit app: App) {
-  ui.column(height: :fill, style: paints.plain, () => {
-    ui.row(height: :fill, gap: 1, padding: (1, 0), () => {
-      ui.canvas((edit frame) => scene.draw(edit frame, app.turntable, app.selected))
-      strip.show(app.turntable, app.selected)
-    })
-
-    dials_line(app)
-    keys_line(app)
-  })
+  ui.column(height: :fill, style: paints.plain, () => ui.with_size((columns, rows) => {
+    if app.is_showing_help {
+      ui.column(width: :at_most(76), padding: (2, 1), () => help.show())
+    } else if columns >= min_columns and rows >= min_rows {
+      show_toy(app)
+    } else {
+      ui.text("Please make the window bigger, to 80 by 24 or more. Press q to quit.")
+    }
+  }))
 
   // A beat is one flash even if it comes late, so a slow terminal can't spoil the illusion.
   if not app.is_paused and ui.every("flash", app.turntable.strobe.interval()) { app.flash() }
-  handle_keys(edit app)
+
+  if is_typed("qQ") { ui.quit() }
+  if is_typed("?hH") { app.is_showing_help = not app.is_showing_help }
+  if ui.is_pressed(:escape) { app.is_showing_help = false }
+  if not app.is_showing_help { handle_toy_keys(edit app) }
 }
 
-fn handle_keys(edit app: App) {
+fn show_toy(app: App) {
+  ui.row(height: :fill, gap: 1, padding: (1, 0), () => {
+    ui.canvas((edit frame) => scene.draw(edit frame, app.turntable, app.selected))
+    strip.show(app.turntable, app.selected)
+  })
+
+  dials_line(app)
+  keys_line(app)
+}
+
+fn handle_toy_keys(edit app: App) {
   if ui.is_pressed(:left) { app.add_turn_time(1) }
   if ui.is_pressed(:right) { app.add_turn_time(-1) }
   if ui.is_pressed(:up) { app.add_flash_time(1) }
@@ -44,7 +63,6 @@ fn handle_keys(edit app: App) {
   if is_typed("rR") { app.reverse_spin() }
   if is_typed(" ") { app.toggle_pause() }
   if is_typed("nN") { app.flash_once() }
-  if is_typed("qQ") { ui.quit() }
 }
 
 // Each key is listed with its shifted form, so that Shift and Caps Lock don't matter.
@@ -57,6 +75,7 @@ fn dials_line(app: App) {
     ("←→", "spin {direction} one turn in {strobe.turn_tenths / 10}.{strobe.turn_tenths % 10} s"),
     ("↑↓", "flash every {strobe.flash_ms / 1000}.{(strobe.flash_ms % 1000).zero_pad(3)} s"),
     ("+-", app.ring().count.with_noun("figure", "figures")),
+    ("r", "reverse"),
   ])
 }
 
@@ -65,9 +84,9 @@ fn keys_line(app: App) {
     ("Tab", "ring"),
     ("c", "character"),
     ("m", "match"),
-    ("r", "reverse"),
     ("Space", if app.is_paused { "play " } else { "pause" }),
     ("n", "one flash"),
+    ("?", "help"),
     ("q", "quit"),
   ])
 }

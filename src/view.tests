@@ -109,3 +109,32 @@ test "any keys can be pressed, and none but n moves the table" (choices: List<u8
     _ = player.wait(2s)
   }
 }
+
+test "the help fits the screen, and the dials stay put while it's open" {
+  var player = Player.new()
+  page = player.press("?")
+  expect page.contains("how it works") and page.contains("Press Esc to go back.")
+  _ = player.press(up + "+")
+  expect not player.press(each("\x1b", "?")).contains("how it works")
+  expect player.screen() == Player.new().screen()
+}
+
+test "q quits from the help too" {
+  var player = Player.new()
+  _ = player.press("?q")
+  expect player.session.has_quit()
+}
+
+test "the lines of keys fit in 80 columns" { expect not Player.new().screen().contains("…") }
+
+test "a small window asks for more room, and the toy comes back when there is some" {
+  var player = Player.new((40, 12))
+  expect player.screen().contains("bigger")
+  player.session.resize((80, 24))
+  expect player.screen().contains("Walks in place")
+}
+
+test "a screen of any size can be drawn" (columns: u8, rows: u8) {
+  var player = Player.new((Int(columns), Int(rows)))
+  _ = player.press("?")
+}
