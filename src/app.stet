@@ -29,8 +29,9 @@ pub fn App.new(loaded: [Character]) -> App {
 
 // The ring holds a whole number of sets of poses, so that they play with no hiccup.
 fn new_ring(character: Character, index: Size) -> Ring {
-  is_large = character.columns > 7 or character.rows > 4
-  room = if is_large { usual_counts[index] / 2 } else { usual_counts[index] }
+  // The usual counts suit figures of up to 3 rows or 6 columns, and larger ones need more room.
+  bulk = max(3, max(character.rows, character.columns.ceil_div(2)))
+  room = usual_counts[index] * 3 / bulk
   pose_count = character.poses.size
   Ring.new(character, max(room / pose_count, 1) * pose_count)
 }

@@ -30,7 +30,7 @@ pub fn gap(count: FigureCount) -> Travel {
   whole_turn / count
 }
 
-// Writes a size in lowest terms, as in "2", "5/6" or "1 1/2".
+// Writes a size in lowest terms, as in "2", "5/6" or "1 and 1/2".
 pub fn fraction_text(numerator: Travel, denominator: Travel) -> Text {
   require numerator >= 0, denominator > 0
 
@@ -40,7 +40,7 @@ pub fn fraction_text(numerator: Travel, denominator: Travel) -> Text {
 
   common = rest.gcd(denominator)
   part = "{rest / common}/{denominator / common}"
-  if whole == 0 { part } else { "{whole} {part}" }
+  if whole == 0 { part } else { "{whole} and {part}" }
 }
 
 expect moved(0, -gap(4)) == 3 * gap(4)
@@ -49,5 +49,5 @@ expect moved(gap(7), 20 * whole_turn) == gap(7)
 expect fraction_text(0, whole_turn) == "0"
 expect fraction_text(gap(12), whole_turn) == "1/12"
 expect fraction_text(gap(12), gap(10)) == "5/6"
-expect fraction_text(gap(8), gap(12)) == "1 1/2"
+expect fraction_text(gap(8), gap(12)) == "1 and 1/2"
 expect fraction_text(gap(6), gap(12)) == "2"

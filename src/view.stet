@@ -9,9 +9,9 @@ import ./strip
 import ./turntable
 import ./words
 
-// In less room than this, the figures pile up or the prediction is cut off.
-const min_columns = 64
-const min_rows = 18
+// In less room than this, the figures pile up or the help and quit keys are cut off.
+const min_columns = 74
+const min_rows = 20
 
 // This runs again after every key or timer, so the state only changes inside a handler.
 pub fn show(edit app: App) {

@@ -87,7 +87,7 @@ fn what_the_eye_does(ring: Ring, step: Travel) -> Text {
   }
 }
 
-// Such as "5/6 of a gap", "1 gap" or "1 1/2 gaps".
+// Such as "5/6 of a gap", "1 gap" or "1 and 1/2 gaps".
 fn amount(travel: Travel, unit: Travel, noun: Str) -> Text {
   size = travel.abs()
   number = fraction_text(size, unit)

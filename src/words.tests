@@ -1,3 +1,4 @@
+import extra/tui
 import ./drawings { Character }
 import ./strobe { Strobe }
 import ./turns { FigureCount }
@@ -59,7 +60,7 @@ test "the explanation gives exact fractions" {
   expect explanation(walkers(10), twelfth)
     == "In the dark the table makes 1/12 of a turn, or 5/6 of a gap between figures. "
       + "Another figure lands just 1/6 of a gap behind, so your eye jumps back to it."
-  expect explanation(walkers(18), twelfth).contains("1 1/2 gaps between figures. Two figures")
+  expect explanation(walkers(18), twelfth).contains("1 and 1/2 gaps between figures. Two figures")
   expect explanation(walkers(12), whole_turn).contains("1 turn, or 12 gaps")
 }
 
@@ -69,4 +70,15 @@ test "the explanation doesn't speak of another figure when it's the same one" {
   expect explanation(walkers(1), 11 * twelfth)
     .contains("The same figure lands just 1/12 of a gap behind")
   expect explanation(walkers(1), 6 * twelfth).contains("equally near both ways round")
+}
+
+// The strip has 7 rows of 31 columns for it.
+test "the explanation is short enough at every setting of the dials" {
+  ring = walkers(each(1..=24))
+  for turn_tenths in 1..=36 {
+    for flash_ms in 40..=2000 by 5 {
+      text = explanation(ring, Strobe { turn_tenths, flash_ms }.step())
+      expect tui.wrap([tui.Run { text }], 31).size <= 7
+    }
+  }
 }
