@@ -46,6 +46,13 @@ pub fn Ring.figure_at(self, places: Int) -> Figure {
 // The figure that the eye goes to at the next flash, or the two that it can't choose between.
 pub type Next = one(Figure) | either(clockwise: Figure, counterclockwise: Figure)
 
+pub fn Next.has(self, figure: Figure) -> Bool {
+  match self {
+    :one(only) => figure == only
+    :either(one, other) => figure == one or figure == other
+  }
+}
+
 pub fn Ring.next(self, step: Travel) -> Next {
   match eye.predict(step, @count) {
     :follows(nearest) => :one(@figure_at(nearest.places))
@@ -56,10 +63,7 @@ pub fn Ring.next(self, step: Travel) -> Next {
 // Moves the eye as a flash does. The figures aren't touched.
 pub fn Ring.follow(edit self, step: Travel) {
   claim @character == old @character and @count == old @count
-  claim match (old self).next(step) {
-    :one(figure) => @watched == figure
-    :either(one, other) => @watched == one or @watched == other
-  }
+  claim (old self).next(step).has(@watched)
 
   match @next(step) {
     :one(figure) => @watched = figure

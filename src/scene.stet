@@ -129,11 +129,6 @@ fn figure_style(turntable: Turntable, stand: Stand, selected: Size) -> Style {
 
   ring = turntable.rings[selected]
   if stand.figure == ring.watched { return paints.watched }
-
-  is_next = match ring.next(turntable.strobe.step()) {
-    :one(figure) => stand.figure == figure
-    :either(one, other) => stand.figure == one or stand.figure == other
-  }
-
-  if is_next { paints.next } else { paints.clay(selected) }
+  if ring.next(turntable.strobe.step()).has(stand.figure) { return paints.next }
+  paints.clay(selected)
 }

@@ -61,3 +61,15 @@ test "every view has the same figures, in the same poses" (dials: Strobe) {
 test "a frame of any size can be drawn" (columns: u8, rows: u8, count: FigureCount) {
   _ = picture(table_of("############\n".repeat(6), count, Strobe {}), (Int(columns), Int(rows)))
 }
+
+test "the watched figure and the next ones have their own colors" {
+  var frame = Frame.new((47, 22))
+  draw(
+    edit frame,
+    table_of("A\nnext\nB\nnext\nC\nnext\nD", 4, Strobe { turn_tenths: 8, flash_ms: 300 }),
+    0,
+  )
+  runs = frame.runs().flat_map(row => copy row)
+  expect runs.filter(run => run.style.color == paints.watched.color).map(run => run.text) == ["A"]
+  expect runs.filter(run => run.style.color == paints.next.color).map(run => run.text) == ["B", "C"]
+}

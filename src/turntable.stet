@@ -22,6 +22,9 @@ pub fn Turntable.flash(edit self) {
     @rings[i].character == (old @rings)[i].character and @rings[i].count == (old @rings)[i].count
   }
 
+  // The eye ends up on a figure that was predicted for this very step.
+  claim every i in 0..@rings.size { (old @rings)[i].next(@strobe.step()).has(@rings[i].watched) }
+
   step = @strobe.step()
   @angle = turns.moved(@angle, step)
   for edit ring in @rings { ring.follow(step) }
