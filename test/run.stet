@@ -1,7 +1,6 @@
 // Types into the built program, PROGRAM, on a terminal of its own, and checks what it draws.
-//
-// Keep this to starting, a key or two and quitting. Test whole screens with a ui.Session.
 import exec
+import io
 import net
 import settings
 import tasks
@@ -9,32 +8,57 @@ import extra/tui
 
 // Plays the program's output on `screen`, which is a terminal emulator, until that shows `text`.
 fn wait_for(terminal: net.Conn, edit screen: tui.Pane, text: Str) {
+  // The flashes never stop coming, so a limit on each read wouldn't be enough.
+  deadline = Clock.monotonic() + 30s
   while not screen.frame(0).text().contains(text) {
+    if Clock.monotonic() > deadline { panic("it didn't show {text}, but {screen.frame(0).text()}") }
     output = tasks.limit_waits(10s, () => terminal.next()) catch _ { none }
-    _ = screen.push(output else panic("it didn't show {text}, but {screen.frame(0).text()}"))
+    _ = screen.push(output else panic("it stopped drawing before it showed {text}"))
   }
 }
 
-fn main() {
-  program = settings.program("PROGRAM") else panic("PROGRAM isn't set")
+// Starts the program, and types each group of keys once the one before it has had its effect.
+fn play(command: exec.Command, size: (u16, u16), steps: [(Str, Str)]) {
   options = exec.Start {
     input: :terminal,
     output: :terminal,
-    rows: 24,
-    columns: 80,
+    columns: size.0,
+    rows: size.1,
     input_permit: exec.any_input(),
   }
 
-  // To pass arguments, write "{program} ARG" in place of `program`.
-  :started(child) = exec.start(program, options) else panic("it didn't start")
+  :started(child) = exec.start(command, options) else panic("it didn't start")
   terminal = Exec.stream(child, :input) else panic("it has no terminal")
-  var screen = tui.Pane.new(80, 24, 0)
-  wait_for(terminal, edit screen, "@..@")
-  terminal.add("+".bytes)
-  wait_for(terminal, edit screen, "13 figures")
+  var screen = tui.Pane.new(size.0, size.1, 0)
+  for (keys, expected) in steps {
+    terminal.add(keys.bytes)
+    wait_for(terminal, edit screen, expected)
+  }
+
   terminal.add("q".bytes)
 
   // Read to the end, since it can't end while the terminal's buffer is full.
   while tasks.limit_waits(10s, () => terminal.next()) is not none {}
   if not exec.wait_for_end(child) is :exited(0) { panic("it didn't end cleanly") }
+}
+
+fn main() {
+  program = settings.program("PROGRAM") else panic("PROGRAM isn't set")
+  play("{program}", (80, 24), [
+    ("", "Walks in place"),
+    ("", "now #3"),
+    ("-", "Crawls backward"),
+    ("-----", "Direction: ambiguous"),
+    ("m", "Walks in place"),
+  ])
+
+  // Three full rings of the largest character, at the fastest flash, go through every pose.
+  pose = "############\n".repeat(6)
+  io.save("wall.txt", "{pose}next\n".repeat(24))
+  play("{program} wall.txt wall.txt wall.txt", (240, 70), [
+    ("", "24 × wall"),
+    ("\x1b[6~".repeat(3), "flash every 0.040 s"),
+    ("\x1b[C".repeat(26), "one turn in 1.0 s"),
+    ("", "now #24"),
+  ])
 }
