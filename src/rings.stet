@@ -99,7 +99,6 @@ pub proof fn no_figure_lands_nearer(ring: Ring, angle: Angle, step: Travel, riva
     :ambiguous(one, other) => {
       lands_at_its_offset(ring, angle, step, one.places)
       lands_at_its_offset(ring, angle, step, other.places)
-      prove other.places == one.places + 1 by { cases ring.count }
       prove ring.figure_at(one.places) != ring.figure_at(other.places) or ring.count == 1 by {
         cases ring.count
       }
@@ -111,8 +110,8 @@ pub proof fn no_figure_lands_nearer(ring: Ring, angle: Angle, step: Travel, riva
   direct = rival - ring.watched
   past = direct + eye.offset_of(direct, step, ring.count).floor_div(whole_turn) * ring.count
   short = past + ring.count
-  prove ring.figure_at(past) == rival and ring.figure_at(short) == rival by { cases ring.count }
-  prove 0 <= eye.offset_of(past, step, ring.count) < whole_turn by { cases ring.count }
+  prove ring.figure_at(past) == rival and ring.figure_at(short) == rival
+  prove 0 <= eye.offset_of(past, step, ring.count) < whole_turn
   prove eye.offset_of(short, step, ring.count) == eye.offset_of(past, step, ring.count) - whole_turn
   lands_at_its_offset(ring, angle, step, past)
 }
@@ -127,9 +126,7 @@ proof fn lands_at_its_offset(ring: Ring, angle: Angle, step: Travel, places: Int
   spacing = gap(ring.count)
   figure = ring.figure_at(places)
   laps = (ring.watched + places).floor_div(ring.count)
-  prove figure * spacing == ring.watched * spacing + places * spacing - laps * whole_turn by {
-    cases ring.count
-  }
+  prove figure * spacing == ring.watched * spacing + places * spacing - laps * whole_turn
 
   before = ring.position(ring.watched, angle)
   after = ring.position(figure, turns.moved(angle, step))

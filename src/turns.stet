@@ -25,7 +25,7 @@ pub fn moved(angle: Angle, travel: Travel) -> Angle {
 
 // The distance between neighbors, in a ring of evenly spaced figures.
 pub fn gap(count: FigureCount) -> Travel {
-  claim result * count == whole_turn by { cases count }
+  claim result * count == whole_turn
 
   whole_turn / count
 }
