@@ -22,6 +22,10 @@ pub fn Turntable.flash(edit self) {
     @rings[i].character == (old @rings)[i].character and @rings[i].count == (old @rings)[i].count
   }
 
+  claim every i in 0..@rings.size {
+    every figure: rings.Figure { @rings[i].pose_of(figure) == (old @rings)[i].pose_of(figure) }
+  }
+
   // The eye ends up on a figure that was predicted for this very step.
   claim every i in 0..@rings.size { (old @rings)[i].next(@strobe.step()).has(@rings[i].watched) }
 
