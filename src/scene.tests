@@ -1,4 +1,5 @@
 import ./rings { Ring }
+import ./screens
 import ./strobe { Strobe }
 import ./turns { FigureCount }
 
@@ -6,10 +7,14 @@ fn table_of(drawing: Str, count: FigureCount, dials: Strobe) -> Turntable {
   Turntable.new(dials, [Ring.new(Character.new("test", drawings.read_poses(drawing)), count)])
 }
 
-fn picture(turntable: Turntable, size: (Int, Int) = (47, 22)) -> Text {
+fn frame_of(turntable: Turntable, size: (Int, Int) = (47, 22)) -> Frame {
   var frame = Frame.new(size)
   draw(edit frame, turntable, 0)
-  frame.text()
+  frame
+}
+
+fn picture(turntable: Turntable, size: (Int, Int) = (47, 22)) -> Text {
+  frame_of(turntable, size).text()
 }
 
 // The column and row of the first cell that shows this character.
@@ -72,4 +77,47 @@ test "the watched figure and the next ones have their own colors" {
   runs = frame.runs().flat_map(row => copy row)
   expect runs.filter(run => run.style.color == paints.watched.color).map(run => run.text) == ["A"]
   expect runs.filter(run => run.style.color == paints.next.color).map(run => run.text) == ["B", "C"]
+}
+
+test "a figure keeps its shape all the way around, even on the smallest table" {
+  drawing = each(
+    " O\n/|\\\n/ \\",
+    "   猫\n\n a  b\nc",
+    "#          #\n" + "     ##\n".repeat(4) + "#          #",
+  )
+  size = each((47, 22), (32, 18))
+  var turntable = table_of(drawing, 1, Strobe { turn_tenths: 24, flash_ms: 100 })
+  for _ in 0..24 {
+    expect screens.shape(screens.figure_cells(frame_of(turntable, size))).join("\n") == drawing
+    turntable.flash()
+  }
+}
+
+test "poses stay lined up with each other, so that a figure can hop or lean" {
+  var turntable =
+    table_of("\n  A\nnext\n  B\nnext\n\n    C", 3, Strobe { turn_tenths: 3, flash_ms: 100 })
+  (column, row) = find(picture(turntable), 'A') else panic("it isn't drawn")
+  turntable.flash()
+  expect find(picture(turntable), 'B') == (column, row - 1)
+  turntable.flash()
+  expect find(picture(turntable), 'C') == (column + 2, row)
+}
+
+table Stroke | text: Str {
+  space      | " "
+  slash      | "/"
+  wide       | "猫"
+  accented   | "e\u{301}"
+}
+
+type Strokes = List<Stroke> where it.size <= 6
+type Sketch = List<Strokes> where it.size <= 5
+
+test "a pose is painted just as it was typed" (sketch: Sketch) {
+  // The last line has no indent, so that there's no margin to cut off.
+  lines = sketch.map(strokes => strokes.map(stroke => stroke.text).join("")) + ["_"]
+  character = Character.new("test", drawings.read_poses(lines.join("\n")))
+  var frame = Frame.new((character.columns, character.rows))
+  draw_pose(edit frame, 0, 0, character.poses[0], paints.plain)
+  expect frame.text().lines() == lines.map(line => line.trim_end())
 }

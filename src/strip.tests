@@ -71,3 +71,12 @@ test "the whole explanation fits beside three rings" (dials: Strobe, count: Figu
 test "three of the widest poses fit side by side" {
   expect lines_of(table_of("<==========>", 6))[4] == "<==========> <==========> <==========>"
 }
+
+test "the cards show each pose in its own shape" {
+  expect lines_of(table_of(" O\n/|\\\n/ \\\nnext\n\n  o\n<_ >", 12))[3..7] == [
+    "  now #1   next #2",
+    "    O",
+    "   /|\\         o",
+    "   / \\       <_ >",
+  ]
+}
