@@ -1,5 +1,6 @@
 // Characters, and the text that they're drawn in: one pose after another, with a line that says
 // "next" between them.
+import unicode
 import extra/tui
 import ./turns { max_figures }
 
@@ -70,8 +71,11 @@ fn mistake_in(line: Str, row: Size) -> Mistake? {
   none
 }
 
-// The number of spaces that a line begins with.
-pub fn indent(line: Str) -> Size { line.size - line.trim_start().size }
+// The number of bare spaces that a line begins with. One that carries an accent is part of the
+// drawing, and the accent can't be shown without it.
+pub fn indent(line: Str) -> Size {
+  unicode.grapheme_start(line, line.size - line.trim_start().size)
+}
 
 // A set of poses, and the size of the box that they all fit in.
 pub type Character {

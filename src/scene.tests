@@ -108,6 +108,7 @@ table Stroke | text: Str {
   slash      | "/"
   wide       | "猫"
   accented   | "e\u{301}"
+  eyebrow    | " \u{361}"
 }
 
 type Strokes = List<Stroke> where it.size <= 6
@@ -120,4 +121,9 @@ test "a pose is painted just as it was typed" (sketch: Sketch) {
   var frame = Frame.new((character.columns, character.rows))
   draw_pose(edit frame, 0, 0, character.poses[0], paints.plain)
   expect frame.text().lines() == lines.map(line => line.trim_end())
+}
+
+test "an accent on a line's first space is drawn, and the rest of the line stays put" {
+  face = " \u{361}° \u{35c}ʖ \u{361}°"
+  expect picture(table_of("  {face}", 1, Strobe {})).contains(face)
 }
