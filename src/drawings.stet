@@ -20,6 +20,7 @@ pub table Mistake  | message: LogLine {
   too_tall         | "this pose is too tall. It can have 6 lines, counting blank ones above it"
   too_many_poses   | "there are too many poses. A character can have 24"
   hidden_character | "this line has a tab or another hidden character. Draw with spaces"
+  cant_be_shown    | "this line has an invisible character or a stray accent, which can't be shown"
 }
 
 pub data BadDrawing { line_number: Int, mistake: Mistake }
@@ -68,7 +69,15 @@ fn mistake_in(line: Str, row: Size) -> Mistake? {
   if row >= max_pose_rows { return :too_tall }
   if line.chars.any(char => char.is_unsafe_to_print()) { return :hidden_character }
   if tui.display_width(line) > max_pose_columns { return :too_wide }
+  if not can_be_shown(line) { return :cant_be_shown }
   none
+}
+
+// The screen leaves out whatever has no cell to go in, so the line is tried on one.
+fn can_be_shown(line: Str) -> Bool {
+  var frame = tui.Frame.new((max_pose_columns, 1))
+  frame.put(0, 0, line, tui.Style {})
+  frame.text().trim_end() == line
 }
 
 // The number of bare spaces that a line begins with. One that carries an accent is part of the

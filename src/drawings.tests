@@ -29,6 +29,20 @@ test "a mistake is reported with its line" {
   expect is_refused("\x1b[2J", 1, :hidden_character)
 }
 
+test "a line that the screen would leave something out of is refused" {
+  expect is_refused("a\nb\u{200b}c", 2, :cant_be_shown)
+  expect is_refused("a\n\u{301}", 2, :cant_be_shown)
+  expect is_refused("a" + "\u{301}".repeat(50), 1, :cant_be_shown)
+
+  // Joining two files from some editors leaves a byte order mark, which hides this divider.
+  expect is_refused("a\n\u{feff}next\nb", 2, :cant_be_shown)
+}
+
+test "accents, emoji and other scripts are accepted" {
+  line = each("e\u{301}", "👨\u{200d}👩\u{200d}👧", "❤\u{fe0f}", "🇫🇷", "a\u{a0}b", "猫猫猫猫猫猫")
+  expect read_poses(line) == [[line]]
+}
+
 test "only the margin that all the poses share is cut off" {
   character = Character.new("dot", read_poses("   o\nnext\n\n  o"))
   expect character.poses == [[" o"], ["", "o"]] and character.columns == 2 and character.rows == 2

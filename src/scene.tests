@@ -123,6 +123,28 @@ test "a pose is painted just as it was typed" (sketch: Sketch) {
   expect frame.text().lines() == lines.map(line => line.trim_end())
 }
 
+// These take no cell, or change the one before them, or look like a space and aren't one.
+const odd_chars =
+  " a猫🏽❤🇫\u{301}\u{93e}\u{600}\u{a0}\u{ad}\u{3000}\u{200b}\u{200d}\u{fe0f}\u{feff}"
+
+test "any line of three odd characters is painted as it was typed, or else refused" {
+  chars = odd_chars.char_list()
+  first = chars[each(0..chars.size)]
+  for second in chars {
+    for third in chars {
+      text = "_\n{first}{second}{third}\n_"
+      poses = drawings.read_poses(text) catch e {
+        expect e.line_number == 2
+        continue
+      }
+
+      var frame = Frame.new((12, 3))
+      draw_pose(edit frame, 0, 0, Character.new("test", poses).poses[0], paints.plain)
+      expect frame.text().lines() == text.lines().map(line => line.trim_end())
+    }
+  }
+}
+
 test "an accent on a line's first space is drawn, and the rest of the line stays put" {
   face = " \u{361}° \u{35c}ʖ \u{361}°"
   expect picture(table_of("  {face}", 1, Strobe {})).contains(face)
