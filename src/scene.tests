@@ -149,3 +149,77 @@ test "an accent on a line's first space is drawn, and the rest of the line stays
   face = " \u{361}° \u{35c}ʖ \u{361}°"
   expect picture(table_of("  {face}", 1, Strobe {})).contains(face)
 }
+
+fn dotted_ring(letters: Str, count: FigureCount) -> Ring {
+  Ring.new(Character.new("test", letters.char_list().map(letter => ["{letter}"])), count)
+}
+
+// How far the table has turned clockwise, going by the dials alone.
+fn turns_after(flashes: Int, dials: Strobe) -> F64 {
+  turns = F64(flashes * dials.flash_ms) / F64(100 * dials.turn_tenths)
+  if dials.is_clockwise { turns } else { -turns }
+}
+
+type RingIndex = Int where 0 <= it < 3
+
+test "every ring turns with the table, and each figure keeps its place and pose" (
+  dials: Strobe,
+  counts: [FigureCount; 3],
+  selected: RingIndex,
+) {
+  letters = ["abcd", "KLM", "vwxyz"]
+  var turntable = Turntable.new(dials, List.filled_by(3, i => dotted_ring(letters[i], counts[i])))
+  for flashes in 0..4 {
+    var figures = List<screens.Expected>()
+    for ring_index, ring in turntable.rings {
+      for figure in 0..ring.count {
+        style = match ring_index == selected {
+          true if figure == ring.watched => paints.watched
+          true if ring.next(dials.step()).has(figure) => paints.next
+          else => paints.clay(ring_index)
+        }
+
+        figures.push(screens.Expected {
+          ring_index,
+          turns: turns_after(flashes, dials) - F64(figure) / F64(ring.count),
+          glyph: Char(letters[ring_index][figure % letters[ring_index].size]),
+          color: style.color,
+        })
+      }
+    }
+
+    var frame = Frame.new(screens.table_size)
+    draw(edit frame, turntable, selected)
+    screens.expect_figures(frame, figures)
+    turntable.flash()
+  }
+}
+
+test "the red mark shows the real spin, while a matched ring seems to stand still" {
+  dials = Strobe { turn_tenths: 24, flash_ms: 100, is_clockwise: each(true, false) }
+  var turntable = table_of("o", 24, dials)
+  for flashes in 0..=24 {
+    screens.expect_mark(frame_of(turntable, screens.table_size), turns_after(flashes, dials))
+    turntable.flash()
+  }
+}
+
+test "a matched inner ring covers the same cells at every flash, whichever way it spins" {
+  count = each(1, 7, 24)
+  dials = Strobe { turn_tenths: count, flash_ms: 100 * each(1, 5), is_clockwise: each(true, false) }
+  var turntable = Turntable.new(dials, ["a", "b", "c"].map(letter => dotted_ring(letter, count)))
+  turntable.strobe.flash_ms += 5
+  turntable.flash()  // The match may be made at any angle.
+  turntable.strobe = dials
+  first = picture(turntable)
+  for _ in 0..count {
+    turntable.flash()
+    expect picture(turntable) == first
+  }
+}
+
+test "in a crowded ring, the lower figure covers the one behind it" {
+  drawing = ["A", "B", "C", "D"].map(letter => "{letter.repeat(12)}\n".repeat(6)).join("next\n")
+  view = picture(table_of(drawing, 4, Strobe {}), (32, 18))
+  expect view.count("C") == 72 and view.count("A") < view.count("B") < 72
+}

@@ -1,4 +1,5 @@
 // Reads a drawn frame back, as a child would see it, for the other tests.
+import math { tau }
 import extra/tui { Color, Frame }
 import ./paints
 
@@ -43,4 +44,50 @@ pub fn shape(drawn: [Cell]) -> List<Text> {
   }
 
   lines
+}
+
+// The table as a window of 80 by 24 has it, with figures of one cell each. These were measured
+// from the screen, in rows, so that the tests don't work them out the way that the scene does.
+pub const table_size = (46, 22)
+const columns_per_row = 2.15
+const ring_radii = [9.6, 5.76, 2.11]
+const rim_radius = 10.4
+
+// How many columns and rows a cell's middle is from the point that's so many turns from the top.
+fn Cell.offset_from(self, radius: F64, turns: F64) -> (F64, F64) {
+  column = F64(table_size.0) / 2.0 + radius * (turns * tau).sin() * columns_per_row
+  row = F64(table_size.1) / 2.0 - radius * (turns * tau).cos()
+  (F64(@column) + 0.5 - column, F64(@row) + 0.5 - row)
+}
+
+// A figure of one cell that should be on the table, so many turns clockwise from the top.
+pub data Expected { ring_index: Size, turns: F64, glyph: Char, color: Color }
+
+// The cell has to be the nearest one, give or take how well the radius was measured.
+fn Expected.is_in(self, cell: Cell) -> Bool {
+  (columns, rows) = cell.offset_from(ring_radii[@ring_index], @turns)
+  columns.abs() < 0.52 and rows.abs() < 0.52
+}
+
+// Each of these figures is in its place, unless another covers it, and there's nothing else.
+pub fn expect_figures(frame: Frame, figures: [Expected]) {
+  drawn = figure_cells(frame)
+  missing = figures.filter(figure => not drawn.any(cell => figure.is_in(cell)))
+  expect missing == []
+
+  stray = drawn.filter(cell => not figures.any(figure => {
+    figure.glyph == cell.glyph and figure.color == cell.color and figure.is_in(cell)
+  }))
+
+  expect stray == []
+}
+
+// There's one red mark on the rim, about two rows long, so many turns clockwise from the top.
+pub fn expect_mark(frame: Frame, turns: F64) {
+  red = cells(frame).filter(cell => cell.color == paints.rim_mark)
+  expect not red.is_empty()
+  for cell in red {
+    (columns, rows) = cell.offset_from(rim_radius, turns)
+    expect (columns / columns_per_row).hypot(rows) < 1.3
+  }
 }
