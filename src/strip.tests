@@ -1,4 +1,5 @@
 import ./drawings { Character }
+import ./screens
 import ./strobe { Strobe }
 import ./turns { FigureCount }
 
@@ -9,10 +10,13 @@ fn table_of(drawing: Str, count: FigureCount, dials: Strobe = Strobe {}) -> Turn
 }
 
 // The strip's lines, in the room that it has on a screen of 24 rows.
-fn lines_of(turntable: Turntable) -> List<Text> {
-  var session = ui.Session.new((40, 22))
-  frame = session.render((edit provider) => with ui.View = edit provider { show(turntable, 0) })
-  frame.text().lines().map(line => copy line.trim_end())
+fn lines_of(turntable: Turntable, selected: Size = 0) -> List<Text> {
+  frame_of(turntable, selected).text().lines().map(line => copy line.trim_end())
+}
+
+fn frame_of(turntable: Turntable, selected: Size, rows: Int = 22) -> Frame {
+  var session = ui.Session.new((40, rows))
+  session.render((edit provider) => with ui.View = edit provider { show(turntable, selected) })
 }
 
 test "a matched ring has one next pose, right below the watched one" {
@@ -79,4 +83,74 @@ test "the cards show each pose in its own shape" {
     "   /|\\         o",
     "   / \\       <_ >",
   ]
+}
+
+test "every ring's motion is listed, and the rest of the strip is about the chosen one" {
+  rings = [(letters, 12), ("K\nnext\nL\nnext\nM", 10), ("x\nx\nnext\ny\ny", 6)].map(
+    ((drawing, count)) => table_of(drawing, count).rings[0]
+  )
+  var turntable = Turntable.new(Strobe {}, rings)
+  turntable.flash()
+
+  selected = each(0..3)
+  lines = lines_of(turntable, selected)
+  expect lines[..3].map(line => line.replace("▸", " ")) == [
+    " 12 × test             in place",
+    " 10 × test             backward",
+    "  6 × test            ambiguous",
+  ]
+  expect lines.count(line => line.contains("▸")) == 1 and lines[selected].starts_with("▸")
+
+  alone = lines_of(Turntable.new(Strobe {}, [turntable.rings[selected]]))
+  expect lines[3..].join("\n").trim_end() == alone[1..].join("\n").trim_end()
+}
+
+test "a long name doesn't push the ring's motion out of sight" {
+  ring = Ring.new(Character.new(each("long ", "猫").repeat(20), [["o"]]), 6)
+  expect lines_of(Turntable.new(Strobe {}, [ring]))[0].ends_with("… ambiguous")
+}
+
+test "the shortest window drops the ruler, and still shows the tallest poses whole" {
+  ring = table_of("#\n".repeat(6), 6).rings[0]
+  text = frame_of(Turntable.new(Strobe {}, [ring, ring, ring]), 0, rows: 18).text()
+  expect text.contains("Direction: ambiguous") and text.count("    #         #         #") == 6
+  expect not text.contains("┴")
+}
+
+// The pose numbers on one row of the ruler, each with its color and its column from the middle.
+fn numbers_on(frame: Frame, row: Int) -> List<(Int, Int, tui.Color)> {
+  screens.cells(frame).filter(cell => cell.row == row).filter_map(cell => {
+    (cell.column - 18, Int(try cell.glyph.to_digit(10)), cell.color)
+  })
+}
+
+test "the ruler shows where the figures around the eye really land" (dials: Strobe) {
+  count = each(1, 2, 6, 9)
+  var turntable = table_of("o\nnext\n".repeat(count), count, dials)
+  turntable.flash()
+  watched = turntable.rings[0].watched
+  frame = frame_of(turntable, 0)
+  expect numbers_on(frame, 7) == [
+    (-10, (watched + 1) % count + 1, paints.plain.color),
+    (0, watched + 1, paints.watched.color),
+    (10, (watched + count - 1) % count + 1, paints.plain.color),
+  ]
+
+  // A gap is ten columns, and each figure has a pose of its own here.
+  travel = F64(10 * count * dials.flash_ms) / F64(100 * dials.turn_tenths)
+  landed = numbers_on(frame, 9)
+  nearest = landed.map(number => number.0.abs()).min()
+  expect landed.size >= 2
+  for (column, pose_number, color) in landed {
+    landing = F64(10 * (watched + 1 - pose_number))
+      + if dials.is_clockwise { travel } else { -travel }
+    laps = (landing - F64(column)) / F64(10 * count)
+    expect (laps - laps.round()).abs() * F64(10 * count) < 1.0
+    expect (color == paints.next.color) == (column.abs() == nearest)
+  }
+
+  // The eye's path runs from the middle to the nearest, or to both at a tie.
+  tips = screens.cells(frame).filter(cell => cell.row == 8 and cell.glyph is '┌' | '│' | '┐')
+  expect tips.map(cell => cell.column - 18)
+    == landed.map(number => number.0).filter(column => column.abs() == nearest)
 }

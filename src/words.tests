@@ -82,3 +82,49 @@ test "the explanation is short enough at every setting of the dials" {
     }
   }
 }
+
+// Reads an amount such as "2", "5/6" or "1 and 1/2" from the front, as a fraction.
+fn amount_at_start(text: Str) -> (Int, Int) {
+  var whole = 0
+  for word in text.words() {
+    if word == "and" { continue }
+    (top, bottom) = word.cut('/')
+    number = top.to_int() else break
+    if bottom?.to_int() is some(parts) { return (whole * parts + number, parts) }
+    whole = number
+  }
+
+  (whole, 1)
+}
+
+// Whether the amount that comes after `lead` is this fraction, in lowest terms.
+fn says(text: Str, lead: Str, numerator: Int, denominator: Int) -> Bool {
+  common = numerator.gcd(denominator)
+  amount_at_start(text.cut_text(lead).1 else "") == (numerator / common, denominator / common)
+}
+
+test "the words and fractions agree with a sum done on the dials" (dials: Strobe) {
+  count = each(1..=24)
+  (title, text) =
+    (headline(walkers(count), dials.step()), explanation(walkers(count), dials.step()))
+  turn_ms = 100 * dials.turn_tenths
+  expect says(text, "makes ", dials.flash_ms, turn_ms)
+  expect says(text, ", or ", dials.flash_ms * count, turn_ms)
+
+  left_over = dials.flash_ms * count % turn_ms
+  (with_spin, against_spin) = if dials.is_clockwise { ("↻", "↺") } else { ("↺", "↻") }
+  is_tie = 2 * left_over == turn_ms
+  expect title.contains("ambiguous") == is_tie and text.contains("equally near") == is_tie
+  expect title.ends_with("forward {with_spin}") == (0 < 2 * left_over < turn_ms)
+  expect title.ends_with("backward {against_spin}") == (2 * left_over > turn_ms)
+  expect text.contains("real spin") == (2 * dials.flash_ms * count < turn_ms)
+  if is_tie { return }
+
+  gaps_passed = (dials.flash_ms * count + turn_ms / 2) / turn_ms
+  expect text.contains("The same figure") == (gaps_passed % count == 0)
+  if 2 * left_over > turn_ms {
+    expect says(text, "lands just ", turn_ms - left_over, turn_ms) and text.contains("behind")
+  } else if left_over > 0 and gaps_passed > 0 {
+    expect says(text, "lands just ", left_over, turn_ms) and text.contains("ahead")
+  }
+}
