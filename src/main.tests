@@ -2,6 +2,7 @@
 import sockets { FakeSignals }
 import system { FakeDisk, FakeEnv, FakeLog, FakeStdin, FakeStdout }
 import unix { FakeTerminal }
+import extra/tui
 
 with Env = FakeEnv.new(),
   Fs, Disk = FakeDisk.new(),
@@ -61,6 +62,27 @@ test "files with one drawing each are the poses of one character" {
   expect Stdout.out.contains("s2") and not Stdout.out.contains("× hop")
 }
 
+// What was on the terminal when the program gave it back.
+fn last_screen() -> Text {
+  var pane = tui.Pane.new(80, 24, 0)
+  _ = pane.push(Stdout.out.cut_bytes("\x1b[?1049l").0)
+  pane.frame(0).text()
+}
+
+test "single drawings play in the order that they were listed, lined up as they were drawn" {
+  run_as_written()
+
+  // There are six flashes before it quits, so the eye is back on the first of three poses.
+  expect run_with([("b.txt", "  first"), ("c.txt", "   second"), ("a.txt", "  third")]) == 0
+  expect last_screen().contains("now #1   next #2") and last_screen().contains(" first      second")
+}
+
+test "twenty-four single drawings are accepted" {
+  run_as_written()
+  expect run_with(List.filled_by(24, i => ("{i + 1}.txt", "o"))) == 0
+  expect Stdout.out.contains("24 × 1")
+}
+
 test "a twenty-fifth single drawing is refused" {
   run_as_written()
   expect run_with(List.filled_by(25, i => ("{i + 1}.txt", "o"))) == 1
@@ -72,6 +94,34 @@ test "a bad drawing is reported before the screen is taken" {
   expect run_with([("cat.txt", "o\nnext\n1234567890123")]) == 1 and Stdout.out.is_empty()
   expect Log.lines
     == ["strobe: cat.txt, line 3: this line is too wide. A pose can be 12 columns across"]
+}
+
+test "a bad drawing stops the toy even among good ones, and its own file is named" {
+  run_as_written()
+  expect run_with([("cat.txt", "o"), ("dog.txt", "o\no\u{200b}"), ("owl.txt", "o")]) == 1
+  expect Stdout.out.is_empty()
+  expect Log.lines == [
+    "strobe: dog.txt, line 2: this line has an invisible character or a stray accent, which can't be shown",
+  ]
+}
+
+test "a file that isn't UTF-8 is refused" {
+  run_as_written()
+  Fs.files["cat.txt"] = ['o', '\n', 0xb0]
+  Env.arguments.push("cat.txt")
+  expect main() == 1 and Stdout.out.is_empty()
+  expect Log.lines == [`strobe: can't read "cat.txt": it isn't UTF-8 text`]
+}
+
+test "a file can have 1 MiB, and no more" {
+  run_as_written()
+  extra = each(0, 1)
+  exit_code = run_with([("cat.txt", "o".pad_end(1024 * 1024 + extra))])
+  if extra == 0 {
+    expect exit_code == 0 and Log.lines == []
+  } else {
+    expect exit_code == 1 and Log.lines == [`strobe: can't read "cat.txt": it's too large`]
+  }
 }
 
 test "a missing file is reported" {

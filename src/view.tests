@@ -38,6 +38,17 @@ test "the view holds still until the next flash" {
   expect player.app.turntable.angle == turns.gap(12)
 }
 
+test "a key or a resize between flashes neither brings one on nor holds it up" {
+  var player = Player.new()
+  _ = player.wait(100ms)
+  _ = player.press(each("\t", "+", "c", "1", "rr", "??", left + right, "x"))
+  player.session.resize(each((80, 24), (100, 40)))
+  _ = player.wait(49ms)
+  expect player.app.turntable.angle == 0
+  _ = player.wait(1ms)
+  expect player.app.turntable.angle == turns.gap(12)
+}
+
 test "a late flash is still one step" {
   var player = Player.new()
   _ = player.wait(1s)
@@ -132,6 +143,11 @@ test "a small window asks for more room, and the toy comes back when there is so
   expect player.screen().contains("bigger")
   player.session.resize((80, 24))
   expect player.screen().contains("Walks in place")
+}
+
+test "the toy needs 74 columns and 20 rows" {
+  expect Player.new((74, 20)).screen().contains("Walks in place")
+  expect Player.new(each((73, 20), (74, 19))).screen().contains("bigger")
 }
 
 test "a screen of any size can be drawn" (columns: u8, rows: u8) {
