@@ -21,7 +21,7 @@ pub fn Ring.new(character: Character, count: FigureCount) -> Ring { Ring { chara
 
 // Returns an index into the character's poses, which repeat around the ring.
 pub fn Ring.pose_of(self, figure: Figure) -> Size {
-  claim result < @character.poses.size
+  claim result < @character.poses.size and (figure - result) % @character.poses.size == 0
 
   figure % @character.poses.size
 }
@@ -38,7 +38,7 @@ pub fn Ring.position(self, figure: Figure, angle: Angle) -> Angle {
 
 // The figure that stands this many places counterclockwise of the watched one.
 pub fn Ring.figure_at(self, places: Int) -> Figure {
-  claim result < @count
+  claim result < @count and (@watched + places - result) % @count == 0
 
   (@watched + places).floor_mod(@count)
 }
@@ -47,6 +47,10 @@ pub fn Ring.figure_at(self, places: Int) -> Figure {
 pub type Next = one(Figure) | either(clockwise: Figure, counterclockwise: Figure)
 
 pub fn Next.has(self, figure: Figure) -> Bool {
+  // The claims about a flash rest on this, and would say nothing if it were always true.
+  claim if self is :one(only) { result == (figure == only) }
+  claim if self is :either(one, other) { result == (figure == one or figure == other) }
+
   match self {
     :one(only) => figure == only
     :either(one, other) => figure == one or figure == other
@@ -54,6 +58,9 @@ pub fn Next.has(self, figure: Figure) -> Bool {
 }
 
 pub fn Ring.next(self, step: Travel) -> Next {
+  // The poses that the strip shows agree with the word that it gives for the motion.
+  claim (result is :either(_, _)) == (eye.apparent_motion(step, @count) is :ambiguous)
+
   match eye.predict(step, @count) {
     :follows(nearest) => :one(@figure_at(nearest.places))
     :ambiguous(one, other) => :either(@figure_at(one.places), @figure_at(other.places))
@@ -147,5 +154,17 @@ pub proof fn a_matched_ring_never_drifts(
   claim ring.position((figure + gaps).floor_mod(ring.count), turns.moved(angle, step))
       == ring.position(figure, angle) by {
     cases ring.count
+  }
+}
+
+// In a matched ring, the figure that the eye goes to is on the very spot that it was watching.
+pub proof fn a_matched_ring_holds_the_eye(ring: Ring, angle: Angle, step: Travel) {
+  require eye.apparent_motion(step, ring.count) is :in_place
+
+  claim ring.next(step) is :one(figure)
+    and ring.position(figure, turns.moved(angle, step)) == ring.position(ring.watched, angle)
+
+  if eye.predict(step, ring.count) is :follows(nearest) {
+    lands_at_its_offset(ring, angle, step, nearest.places)
   }
 }

@@ -1,7 +1,8 @@
 // The table as the latest flash showed it. It has no state for the dark between flashes.
+import ./eye
 import ./rings { Ring }
 import ./strobe { Strobe }
-import ./turns { Angle }
+import ./turns { Angle, FigureCount }
 
 pub const max_rings = 3
 
@@ -29,7 +30,44 @@ pub fn Turntable.flash(edit self) {
   // The eye ends up on a figure that was predicted for this very step.
   claim every i in 0..@rings.size { (old @rings)[i].next(@strobe.step()).has(@rings[i].watched) }
 
+  // **No drift.** In a matched ring, that figure is on the very spot where the eye already was.
+  claim every i, ring in @rings {
+    if eye.apparent_motion(@strobe.step(), ring.count) is :in_place {
+      ring.position(ring.watched, @angle) == ring.position((old @rings)[i].watched, old @angle)
+    }
+  }
+
   step = @strobe.step()
+  prove every ring in @rings {
+    if eye.apparent_motion(step, ring.count) is :in_place {
+      ring.next(step) is :one(figure)
+        and ring.position(figure, turns.moved(@angle, step)) == ring.position(ring.watched, @angle)
+    }
+  } by {
+    if eye.apparent_motion(step, ring.count) is :in_place {
+      rings.a_matched_ring_holds_the_eye(ring, @angle, step)
+    }
+  }
+
   @angle = turns.moved(@angle, step)
   for edit ring in @rings { ring.follow(step) }
+}
+
+// **Matches and ties, from the dials alone.** In the dark, the table turns by some whole gaps and a
+// part of one. This says what each part looks like, and doesn't depend on the notches.
+pub proof fn the_dials_decide_the_motion(dials: Strobe, count: FigureCount) {
+  spec turn_ms = 100 * dials.turn_tenths
+  spec left_over = dials.flash_ms * count % turn_ms
+  spec motion = eye.apparent_motion(dials.step(), count)
+  claim (motion is :in_place) == (left_over == 0)
+  claim (motion is :forward) == (0 < 2 * left_over < turn_ms)
+  claim (motion is :ambiguous) == (2 * left_over == turn_ms)
+
+  gap = turns.gap(count)
+  whole_gaps = dials.flash_ms * count / turn_ms
+  rest = dials.step().abs() - whole_gaps * gap
+  prove dials.step().abs() * turn_ms == dials.flash_ms * count * gap
+  prove rest * turn_ms == left_over * gap
+  prove 0 <= rest < gap
+  prove dials.step().abs() % gap == rest
 }
