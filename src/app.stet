@@ -1,5 +1,6 @@
 // The state of the toy, and what a child can do to it.
 import ./drawings { Character }
+import ./eye
 import ./rings { Ring }
 import ./strobe { Strobe }
 import ./turns { FigureCount }
@@ -15,12 +16,36 @@ pub type App {
 }
   claim @selected < @turntable.rings.size
 
+  // **Only a flash turns the table.** This and the next two cover any action that's added later.
+  claim every method except [flash, flash_once] { @turntable.angle == old @turntable.angle }
+
+  // **Still figures.** They only change when a child asks for other figures or rings.
+  claim every method except [add_figures, swap_character, set_ring_count] {
+    have_same_figures(@turntable.rings, old @turntable.rings)
+  }
+
+  // Even then, the rings that weren't chosen stay as they are.
+  claim every method except [flash, flash_once, set_ring_count] {
+    @turntable.rings.size == old @turntable.rings.size and every i, ring in @turntable.rings {
+      i == old @selected or ring == (old @turntable.rings)[i]
+    }
+  }
+
+// A figure's pose and its place on the table follow from just these.
+spec fn have_same_figures(rings: [Ring], others: [Ring]) -> Bool {
+  rings.size == others.size and every i, ring in rings {
+    ring.character == others[i].character and ring.count == others[i].count
+  }
+}
+
 // With the built-in characters, these show three illusions at once: one ring walks in place, one
 // crawls backward and one splits apart.
 const usual_counts = [12, 10, 6]
 
 // Each loaded character gets a ring while there are rings left, and the outer one starts matched.
 pub fn App.new(loaded: [Character]) -> App {
+  claim result.turntable.strobe.step() == turns.gap(result.turntable.rings[0].count)
+
   cast = copy loaded + drawings.built_in()
   ring_count = if loaded.is_empty() { max_rings } else { min(loaded.size, max_rings) }
   rings = List.filled_by(ring_count, index => new_ring(cast[index], index))
@@ -36,7 +61,11 @@ fn new_ring(character: Character, index: Size) -> Ring {
   Ring.new(character, max(room / pose_count, 1) * pose_count)
 }
 
-pub fn App.flash(edit self) { @turntable.flash() }
+pub fn App.flash(edit self) {
+  claim @turntable.angle == turns.moved(old @turntable.angle, old @turntable.strobe.step())
+
+  @turntable.flash()
+}
 
 pub fn App.ring(self) -> read Ring { @turntable.rings[@selected] }
 
@@ -45,6 +74,8 @@ pub fn App.select_next_ring(edit self) { @selected = (@selected + 1) % @turntabl
 pub fn App.toggle_pause(edit self) { @is_paused = not @is_paused }
 
 pub fn App.flash_once(edit self) {
+  claim @turntable.angle == turns.moved(old @turntable.angle, old @turntable.strobe.step())
+
   @is_paused = true
   @flash()
 }
@@ -58,6 +89,9 @@ pub fn App.reverse_spin(edit self) {
 }
 
 pub fn App.match_ring(edit self) {
+  claim eye.apparent_motion(@turntable.strobe.step(), @turntable.rings[@selected].count)
+    is :in_place
+
   @turntable.strobe = @turntable.strobe.matched_to(@ring().count)
 }
 
@@ -75,6 +109,11 @@ pub fn App.swap_character(edit self) {
 // Rings come and go on the inside, and the others stay as they are.
 pub fn App.set_ring_count(edit self, count: Size) {
   require 1 <= count <= max_rings
+
+  claim @turntable.rings.size == count
+  claim every i in 0..min(count, old @turntable.rings.size) {
+    @turntable.rings[i] == (old @turntable.rings)[i]
+  }
 
   @selected = min(@selected, count - 1)
   @turntable.rings.truncate(count)

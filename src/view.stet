@@ -15,6 +15,15 @@ const min_rows = 20
 
 // This runs again after every key or timer, so the state only changes inside a handler.
 pub fn show(edit app: App) {
+  // **Held views.** The table only turns at the strobe's beat, or when n asks for one flash.
+  claim app.turntable.angle == old app.turntable.angle
+    or (not old app.is_paused and ui.every returned true)
+    or ui.is_pressed(:char('n')) returned true
+    or ui.is_pressed(:char('N')) returned true
+
+  // The beat is the flash interval, which the step and the strip's sums are worked out from.
+  claim before ui.every(_, period) { period.ms() == old app.turntable.strobe.flash_ms }
+
   ui.column(height: :fill, style: paints.plain, () => ui.with_size((columns, rows) => {
     if app.is_showing_help {
       ui.column(width: :at_most(76), padding: (2, 1), () => help.show())
