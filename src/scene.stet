@@ -22,6 +22,9 @@ data Disc { column: F64, row: F64, radius: F64 }
 data Stand { row: Int, column: Int, position: Angle, ring_index: Size, figure: Figure }
 
 pub fn draw(edit frame: Frame, turntable: Turntable, selected: Size) {
+  // The red mark is at the table's real angle.
+  claim before Disc.color_at(_, _, _, angle) { angle == turntable.angle }
+
   disc = fit_disc(frame, turntable)
   draw_disc(edit frame, disc, turntable.angle)
   for stand in stands(disc, turntable) {
@@ -98,6 +101,21 @@ fn Disc.color_at(self, column: F64, row: F64, angle: Angle) -> Color {
 // The figures from back to front. The order depends on where they are and not on their numbers, so
 // the overlaps in a crowded, matched ring don't crawl around it.
 fn stands(disc: Disc, turntable: Turntable) -> List<Stand> {
+  // **One table.** Every figure of every ring is listed once, where the table's angle puts it.
+  claim result.size == turntable.rings.sum(ring => ring.count)
+  claim every stand in result {
+    stand.ring_index < turntable.rings.size
+      and stand.figure < turntable.rings[stand.ring_index].count
+      and stand.position
+        == turntable.rings[stand.ring_index].position(stand.figure, turntable.angle)
+  }
+
+  claim every i, ring in turntable.rings {
+    every figure in 0..ring.count {
+      any stand in result { stand.ring_index == i and stand.figure == figure }
+    }
+  }
+
   outer_radius = max(disc.radius - rim_width - reach(turntable.rings[0].character), 0.0)
   var stands = List<Stand>()
   for ring_index, ring in turntable.rings {

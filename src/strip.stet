@@ -29,6 +29,24 @@ fn columns_for(turntable: Turntable) -> Size {
 }
 
 pub fn show(turntable: Turntable, selected: Size) {
+  // **The right prediction.** A pose that's shown as next is the chosen ring's, and belongs to a
+  // figure that's predicted for the step that the dials now give.
+  claim before draw_card(_, slot, _, shown, figure, _) {
+    selected < turntable.rings.size
+      and shown == turntable.rings[selected]
+      and if slot == 0 {
+        figure == shown.watched
+      } else {
+        shown.next(turntable.strobe.step()).has(figure)
+      }
+  }
+
+  claim before words.headline(shown, shown_step) {
+    selected < turntable.rings.size
+      and shown == turntable.rings[selected]
+      and shown_step == turntable.strobe.step()
+  }
+
   ring = turntable.rings[selected]
   step = turntable.strobe.step()
   ui.with_size(width: :fixed(columns_for(turntable)), (columns, rows) => {

@@ -15,6 +15,9 @@ pub fn spin_arrow(is_clockwise: Bool) -> Str {
 }
 
 pub fn headline(ring: Ring, step: Travel) -> Text {
+  // **Ambiguous.** It says so at every tie, and at no other time.
+  claim (result == "Splits! Direction: ambiguous") == (ring.next(step) is :either(_, _))
+
   :follows(nearest) = eye.predict(step, ring.count) else return "Splits! Direction: ambiguous"
 
   is_slow = 5 * nearest.offset.abs() <= gap(ring.count)
