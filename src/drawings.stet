@@ -27,28 +27,57 @@ pub data BadDrawing { line_number: Int, mistake: Mistake }
 
 fn is_divider(line: Str) -> Bool { line.trim().equals_no_case_ascii("next") }
 
+// Each line is in its own row, and only blank space to the right and below is left out.
+spec fn is_as_drawn(pose: [Text], lines: [Str]) -> Bool {
+  pose.size <= lines.size and every row, line in lines {
+    if row < pose.size { pose[row] == line.trim_end() } else { line.is_blank() }
+  }
+}
+
 pub fn read_poses(text: Str) -> Poses {
-  lines = text.lines()
-  var poses = List<Pose>(), start = 0
-  for end in 0..=lines.size {
-    if end < lines.size and not is_divider(lines[end]) { continue }
+  // **As drawn.** What's between the dividers becomes the poses, in order, and no mark is lost.
+  claim if succeeds {
+    drawings = text.lines().split_where(is_divider)
+    result.size <= drawings.size and every i, lines in drawings {
+      is_as_drawn(if i < result.size { result[i] } else { [] }, lines)
+    }
+  }
+
+  drawings = text.lines().split_where(is_divider)
+  var poses = List<Pose>(), line_number = 1
+  for index, lines in drawings {
+    invariant poses.size == index and every i, pose in poses { is_as_drawn(pose, drawings[i]) }
 
     // A divider at the very end is a slip that loses nothing.
-    is_leftover = end == lines.size and lines[start..].all(line => line.is_blank())
+    is_leftover = index == drawings.size - 1 and lines.all(line => line.is_blank())
     if is_leftover and not poses.is_empty() { break }
 
-    if poses.size == max_figures {
-      fail BadDrawing { line_number: start + 1, mistake: :too_many_poses }
-    }
+    if poses.size == max_figures { fail BadDrawing { line_number, mistake: :too_many_poses } }
 
-    poses.push(read_pose(lines[start..end], start + 1))
-    start = end + 1
+    poses.push(read_pose(lines, line_number))
+    line_number += lines.size + 1
   }
 
   poses
 }
 
 fn read_pose(lines: [Str], first_line_number: Int) -> Pose {
+  claim if succeeds { is_as_drawn(result, lines) }
+  claim if succeeds {
+    every row, line in result { mistake_in(line, row) is none }
+  }
+
+  // **Or else told where.** It's only refused if it's blank, or for a mistake on the line named.
+  claim if fails BadDrawing { line_number, mistake } {
+    if mistake is :blank_pose {
+      line_number == first_line_number and lines.all(line => line.is_blank())
+    } else {
+      any row, line in lines {
+        line_number == first_line_number + row and mistake_in(line.trim_end(), row) == mistake
+      }
+    }
+  }
+
   last = lines.find_last_where(line => not line.is_blank())
     else fail BadDrawing { line_number: first_line_number, mistake: :blank_pose }
 
@@ -83,6 +112,8 @@ fn can_be_shown(line: Str) -> Bool {
 // The number of bare spaces that a line begins with. One that carries an accent is part of the
 // drawing, and the accent can't be shown without it.
 pub fn indent(line: Str) -> Size {
+  claim result <= line.size and line.bytes[..result].all(byte => byte.is_space())
+
   unicode.grapheme_start(line, line.size - line.trim_start().size)
 }
 
@@ -94,17 +125,38 @@ pub type Character {
   pub readonly rows: Size,
 }
 
+// The widest left margin that every pose has.
+fn shared_margin(poses: Poses) -> Size {
+  claim every pose in poses {
+    every line in pose { line.is_empty() or result <= indent(line) }
+  }
+
+  drawn_lines = poses.flat_map(pose => pose.filter(line => not line.is_empty()))
+  drawn_lines.map(line => indent(line)).min() else 0
+}
+
+spec fn is_moved_left(moved: [Text], pose: [Text], margin: Size) -> Bool {
+  moved.size == pose.size
+    and every row, line in pose { moved[row].bytes == line.bytes[min(margin, line.size)..] }
+}
+
+fn moved_left(pose: Pose, margin: Size) -> Pose {
+  claim is_moved_left(result, pose, margin)
+
+  pose.map(line => if line.is_empty() { "" } else { copy line[margin..] })
+}
+
 // Only a left margin that every pose shares is cut off, so the poses stay lined up as drawn.
 pub fn Character.new(name: Str, poses: Poses) -> Character {
-  drawn_lines = poses.flat_map(pose => pose.filter(line => not line.is_empty()))
-  margin = drawn_lines.map(line => indent(line)).min() else 0
-  var trimmed = copy poses, columns = 0, rows = 0
-  for edit pose in trimmed {
+  claim result.poses.size == poses.size
+  claim every i, pose in poses { is_moved_left(result.poses[i], pose, shared_margin(poses)) }
+
+  margin = shared_margin(poses)
+  trimmed: Poses = poses.map(pose => moved_left(pose, margin))
+  var columns = 0, rows = 0
+  for pose in trimmed {
     rows = max(rows, pose.size)
-    for edit line in pose {
-      if not line.is_empty() { line = copy line[margin..] }
-      columns = max(columns, tui.display_width(line))
-    }
+    for line in pose { columns = max(columns, tui.display_width(line)) }
   }
 
   Character { name, poses: trimmed, columns, rows }
