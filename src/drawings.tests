@@ -22,6 +22,7 @@ test "a mistake is reported with its line" {
   expect is_refused("next\na", 1, :blank_pose)
   expect is_refused("a\nnext\n \nnext\nb", 3, :blank_pose)
   expect is_refused("a\nnext\nb\n1234567890123", 4, :too_wide)
+  expect is_refused("a\n\n\nnext\n\nb\n\nnext\n1234567890123", 9, :too_wide)
   expect is_refused("猫猫猫猫猫猫猫", 1, :too_wide)
   expect is_refused("a\nnext\n\n\n\n\n\nb\nc", 9, :too_tall)
   expect is_refused("a\nnext\n".repeat(25), 49, :too_many_poses)
@@ -46,6 +47,11 @@ test "accents, emoji and other scripts are accepted" {
 test "only the margin that all the poses share is cut off" {
   character = Character.new("dot", read_poses("   o\nnext\n\n  o"))
   expect character.poses == [[" o"], ["", "o"]] and character.columns == 2 and character.rows == 2
+}
+
+test "a character's box fits its tallest and widest poses, wherever they come" {
+  character = Character.new("dot", read_poses("o\nnext\no\no\no\nnext\no猫o\nnext\no"))
+  expect (character.columns, character.rows) == (4, 3)
 }
 
 table Piece | text: Str {

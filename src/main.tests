@@ -77,6 +77,20 @@ test "single drawings play in the order that they were listed, lined up as they 
   expect last_screen().contains("now #1   next #2") and last_screen().contains(" first      second")
 }
 
+test "single drawings don't join a character that was listed before them" {
+  run_as_written()
+  expect run_with([("dog.txt", "d1\nnext\nd2"), ("sit.txt", "s1"), ("hop.txt", "s2")]) == 0
+  expect last_screen().contains("10 × sit")
+  expect (last_screen().count("s1"), last_screen().count("s2")) == (5, 5)
+}
+
+test "c reaches a fourth file, which had no ring to start with" {
+  run_as_written()
+  Stdin.after(500ms, "ccc")
+  expect run_with(["a", "b", "c", "d"].map(name => ("{name}.txt", "{name}1\nnext\n{name}2"))) == 0
+  expect last_screen().contains("▸12 × d")
+}
+
 test "twenty-four single drawings are accepted" {
   run_as_written()
   expect run_with(List.filled_by(24, i => ("{i + 1}.txt", "o"))) == 0

@@ -79,13 +79,13 @@ test "the watched figure and the next ones have their own colors" {
   expect runs.filter(run => run.style.color == paints.next.color).map(run => run.text) == ["B", "C"]
 }
 
-test "a figure keeps its shape all the way around, even on the smallest table" {
+test "a figure keeps its shape all the way around, even on a short or narrow table" {
   drawing = each(
     " O\n/|\\\n/ \\",
     "   猫\n\n a  b\nc",
     "#          #\n" + "     ##\n".repeat(4) + "#          #",
   )
-  size = each((47, 22), (32, 18))
+  size = each((47, 22), (32, 18), (160, 18), (32, 60))
   var turntable = table_of(drawing, 1, Strobe { turn_tenths: 24, flash_ms: 100 })
   for _ in 0..24 {
     expect screens.shape(screens.figure_cells(frame_of(turntable, size))).join("\n") == drawing
@@ -95,10 +95,10 @@ test "a figure keeps its shape all the way around, even on the smallest table" {
 
 test "poses stay lined up with each other, so that a figure can hop or lean" {
   var turntable =
-    table_of("\n  A\nnext\n  B\nnext\n\n    C", 3, Strobe { turn_tenths: 3, flash_ms: 100 })
+    table_of("\n\n\n  A\nnext\n  B\nnext\n\n\n\n    C", 3, Strobe { turn_tenths: 3, flash_ms: 100 })
   (column, row) = find(picture(turntable), 'A') else panic("it isn't drawn")
   turntable.flash()
-  expect find(picture(turntable), 'B') == (column, row - 1)
+  expect find(picture(turntable), 'B') == (column, row - 3)
   turntable.flash()
   expect find(picture(turntable), 'C') == (column + 2, row)
 }
@@ -222,4 +222,19 @@ test "in a crowded ring, the lower figure covers the one behind it" {
   drawing = ["A", "B", "C", "D"].map(letter => "{letter.repeat(12)}\n".repeat(6)).join("next\n")
   view = picture(table_of(drawing, 4, Strobe {}), (32, 18))
   expect view.count("C") == 72 and view.count("A") < view.count("B") < 72
+}
+
+test "what's behind a figure shows beside each line, but not through it" {
+  var frame = Frame.new((5, 2))
+  for row in 0..2 { frame.put(0, row, ".....", paints.plain) }
+  draw_pose(edit frame, 1, 0, [" O", "/ \\"], paints.plain)
+  expect frame.text().lines() == ["..O..", "./ \\."]
+}
+
+test "an inner ring's figure is centered on its spot, whatever its size" {
+  big = table_of("#####\n##X##\n#####", 1, Strobe {}).rings[0]
+  outer = dotted_ring("o", 1)
+  dot_spot = find(picture(Turntable.new(Strobe {}, [outer, dotted_ring("X", 1)])), 'X')
+  expect dot_spot is not none
+  expect find(picture(Turntable.new(Strobe {}, [outer, big])), 'X') == dot_spot
 }

@@ -154,3 +154,32 @@ test "the ruler shows where the figures around the eye really land" (dials: Stro
   expect tips.map(cell => cell.column - 18)
     == landed.map(number => number.0).filter(column => column.abs() == nearest)
 }
+
+test "reversing the spin changes the pose that's predicted, and all that's said of it" {
+  expect lines_of(table_of(letters, 11, Strobe { is_clockwise: false }))[2..6] == [
+    "Crawls backward ↻",
+    "  now #1   next #3",
+    "    A         C",
+    "Poses reversed, with a hiccup.",
+  ]
+}
+
+test "the cards have the colors that their figures have on the table" {
+  cards = screens.cells(frame_of(table_of(letters, 18), 0)).filter(cell => cell.row == 4)
+  expect cards.map(cell => cell.color)
+    == [paints.watched.color, paints.next.color, paints.next.color]
+}
+
+test "an inner ring's wide poses fit too" {
+  rings = ["o", "<==========>"].map(drawing => table_of(drawing, 6).rings[0])
+  expect lines_of(Turntable.new(Strobe {}, rings), 1)[5] == "<==========> <==========> <==========>"
+}
+
+test "a number on the ruler is never cut short, so that 13 can't read as 1" {
+  dials = Strobe { turn_tenths: 24, flash_ms: 5 * each(8..30) }
+  var turntable = table_of("o\nnext\n".repeat(24), 24, Strobe { turn_tenths: 2, flash_ms: 100 })
+  turntable.flash()
+  turntable.strobe = dials
+  numbers = lines_of(turntable)[9].replace("·", " ").words().filter_map(word => word.to_int())
+  expect numbers.size >= 2 and numbers.all(number => 12 <= number <= 15)
+}

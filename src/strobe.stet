@@ -40,6 +40,7 @@ pub fn Strobe.add_flash_time(edit self, clicks: i8) {
 // interval. It only chooses intervals that the dial can reach by hand.
 pub fn Strobe.matched_to(self, count: FigureCount) -> Strobe {
   claim result.step().abs() == turns.gap(count) and result.is_clockwise == @is_clockwise
+  claim result.flash_ms % flash_click_ms == 0
 
   var best = Strobe { ..self, turn_tenths: count, flash_ms: 100 }
   for turn_tenths in 1..=max_turn_tenths {

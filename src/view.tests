@@ -130,6 +130,14 @@ test "the help fits the screen, and the dials stay put while it's open" {
   expect player.screen() == Player.new().screen()
 }
 
+test "Shift and Caps Lock don't matter" {
+  (key, shifted) = each(("=", "+"), ("-", "_"), ("c", "C"), ("r", "R"), ("n", "N"), ("h", "H"))
+  var player = Player.new(), other = Player.new()
+  first = player.screen()
+  changed = player.press(key)
+  expect changed != first and other.press(shifted) == changed
+}
+
 test "q quits from the help too" {
   var player = Player.new()
   _ = player.press("?q")
