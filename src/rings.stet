@@ -106,9 +106,7 @@ pub proof fn no_figure_lands_nearer(ring: Ring, angle: Angle, step: Travel, riva
     :ambiguous(one, other) => {
       lands_at_its_offset(ring, angle, step, one.places)
       lands_at_its_offset(ring, angle, step, other.places)
-      prove ring.figure_at(one.places) != ring.figure_at(other.places) or ring.count == 1 by {
-        cases ring.count
-      }
+      prove ring.figure_at(one.places) != ring.figure_at(other.places) or ring.count == 1
     }
   }
 
@@ -130,6 +128,7 @@ proof fn lands_at_its_offset(ring: Ring, angle: Angle, step: Travel, places: Int
   spec clockwise = offset.floor_mod(whole_turn)
   claim miss(ring, ring.figure_at(places), angle, step) == min(clockwise, whole_turn - clockwise)
 
+  // Counting past the end of the ring only changes a figure's place by whole turns.
   spacing = gap(ring.count)
   figure = ring.figure_at(places)
   laps = (ring.watched + places).floor_div(ring.count)

@@ -66,7 +66,8 @@ pub proof fn the_dials_decide_the_motion(dials: Strobe, count: FigureCount) {
   gap = turns.gap(count)
   whole_gaps = dials.flash_ms * count / turn_ms
   rest = dials.step().abs() - whole_gaps * gap
-  prove dials.step().abs() * turn_ms == dials.flash_ms * count * gap
+
+  // The rest is the same share of a gap as `left_over` is of the time for one turn.
   prove rest * turn_ms == left_over * gap
   prove 0 <= rest < gap
   prove dials.step().abs() % gap == rest
