@@ -48,16 +48,41 @@ keep one drawing in each file, list those files in order, and they become the po
 
 ## What's proved
 For every spin, flash interval and number of figures:
-- A flash turns the table by exactly the flash interval over the time for one turn.
-- A flash changes no figure's pose, and each figure has the same place on the table at every angle.
-- In a matched ring, each flash puts a figure exactly where each one stood before, so it never
-  drifts. Any ring can be matched, and the dials that are worked out for `m` do match it.
+- A flash turns the table by exactly the flash interval over the time for one turn. Nothing else
+  turns it, and it only turns at `n` or, unless it's paused, at a timer that's set to that interval.
+- Each figure has the same place on the table at every angle. No flash or dial changes a figure's
+  pose. Changing one ring's character or figures, or the number of rings, leaves the others alone.
+- The scene works from a list of every figure in every ring, each at its exact place for the table's
+  angle. The red mark is worked out from that angle too.
+- A ring is matched just when the dials give a whole number of gaps. Each flash then puts a figure
+  exactly where each one stood before, and the eye stays on its spot, so it never drifts. The outer
+  ring starts matched, and matching always works for the chosen ring.
 - The figure that's predicted lands nearer to the watched spot than any other in its ring, and the
-  eye's marker goes to it. The prediction is ambiguous just when the nearest two are equally near.
+  eye's marker goes to it. A figure that the strip picks to show as next is one that was predicted,
+  for the chosen ring and the present dials.
+- The prediction is ambiguous just when the nearest two are equally near, which is when the dials
+  leave half a gap over. The strip's headline is "Splits! Direction: ambiguous" then, and only then.
 
-Those are about the exact angles. Drawing them in cells, the strip's words and pictures, the keys,
-the timing of the flashes and reading the drawings are only tested. Indexes and arithmetic that the
-compiler couldn't show to be safe are checked at run time.
+If a drawing's text is accepted, each line between the dividers is kept in its own row of its own
+pose. All that's cut is blank space to the right and below, and one left margin for all the poses.
+
+### Only tested
+The proofs stop at exact angles and lines of text. These are only tested:
+- Rounding angles to cells, and painting the figures, the red mark and the strip's cards and ruler.
+- The strip's other words, and its fractions.
+- Which key does what, and that the timer gives one flash at each beat.
+- Reading and grouping files, spotting the dividers, which drawings are refused, and the line number
+  that's given.
+
+src/play.tests presses generated keys, and compares the screen with a plain model after each step:
+every figure's cell, pose and color, the red mark, the strip's cards and the dials. It uses figures
+of one cell in a window of 80 by 24. Larger drawings and other windows have fewer, separate tests.
+test/run.stet plays the built program on a real terminal.
+
+### Checked at run time
+Each line of a drawing is tried on a spare screen as it's loaded, and refused if anything is left
+out. Whether your terminal agrees on the width of an emoji or an accent isn't checked. Indexes and
+arithmetic that the compiler couldn't show to be safe are checked as they run.
 
 ## The code
 | In src/ | What it has |
