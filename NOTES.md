@@ -16,7 +16,7 @@
 - Forward means the way that the table really spins, so reversing the spin doesn't swap the words.
 - At a tie the yellow marker goes each way in turn, so that it doesn't suggest a direction.
 - A lone figure that lands half a turn away is ambiguous too.
-- Poses repeat around a ring. If the figures aren't a whole number of sets, the strip says that the poses have a hiccup, and a ring with fewer figures than poses leaves the last ones out.
+- Poses repeat around a ring. If the figures aren't a whole number of sets, the strip says that poses in order or reversed have a hiccup, and a ring with fewer figures than poses leaves the last ones out.
 - Changing a ring's character or number of figures sets it up afresh, at once, with the eye on its first figure. The table doesn't turn.
 - A new spin counts from the next flash. A longer interval doesn't delay the flash that's already on its way.
 - A flash that comes late is still one step, so a slow terminal slows the toy and never skips a view.
@@ -24,4 +24,4 @@
 - In a crowded ring, a figure that's lower on the screen covers those behind it.
 - A left margin that all of a character's poses share is cut off. A `next` at the very end of a file is ignored.
 - A file is refused if it has a blank pose, a tab or a hidden character inside a line, an accent that the screen has no cell for, a pose that's too large or too many poses, with the line's number. So is one that's over 1 MiB or isn't UTF-8. The toy then exits with 1, and doesn't start.
-- A window under 74 by 20 shows a request for more room. The strip drops its diagram first if it's short of rows.
+- A window under 74 by 20 shows a request for more room. The strip drops its diagram first if it's short of rows, and then the end of its explanation.
