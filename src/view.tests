@@ -108,6 +108,22 @@ test "c swaps the character, and a digit sets the number of rings" {
   expect player.press("3").contains("6 × spark")
 }
 
+// The column and row at which each frog's wide eyes are drawn.
+fn frog_spots(screen: Str) -> List<(Int, Int)> {
+  var spots = List<(Int, Int)>()
+  for row, line in screen.lines() {
+    if line.cut_text("@OO@") is (before, some(_)) { spots.push((before.char_count(), row)) }
+  }
+
+  spots
+}
+
+test "the frogs stay where they are when the walkers are swapped for sparks" {
+  var player = Player.new(each((80, 24), (140, 50)))
+  spots = frog_spots(player.press(" "))
+  expect spots.size == 2 and frog_spots(player.press("cc")) == spots
+}
+
 test "any keys can be pressed, and none but n moves the table" (choices: List<u8>) {
   var player = Player.new()
   for choice in choices.first_items(40) {
