@@ -18,6 +18,7 @@
 - A lone figure that lands half a turn away is ambiguous too.
 - Poses repeat around a ring. If the figures aren't a whole number of sets, the strip says that poses in order or reversed have a hiccup, and a ring with fewer figures than poses leaves the last ones out.
 - Changing a ring's character or number of figures sets it up afresh, at once, with the eye on its first figure. The table doesn't turn.
+- The table and the strip are sized for the largest character that `c` can reach, so only a new window size changes them. The outer ring keeps just inside the rim, and the inner rings stay where they started, even if a larger character then overlaps them.
 - A new spin counts from the next flash. A longer interval doesn't delay the flash that's already on its way.
 - A flash that comes late is still one step, so a slow terminal slows the toy and never skips a view.
 - The first three loaded characters get a ring each, and the outer ring starts matched. `c` reaches the rest, and the built-in ones.

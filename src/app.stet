@@ -49,7 +49,7 @@ pub fn App.new(loaded: [Character]) -> App {
   cast = copy loaded + drawings.built_in()
   ring_count = if loaded.is_empty() { max_rings } else { min(loaded.size, max_rings) }
   rings = List.filled_by(ring_count, index => new_ring(cast[index], index))
-  App { turntable: Turntable.new(Strobe {}.matched_to(rings[0].count), rings), cast }
+  App { turntable: Turntable.new(Strobe {}.matched_to(rings[0].count), rings, cast), cast }
 }
 
 // The ring holds a whole number of sets of poses, so that they play with no hiccup.

@@ -125,6 +125,10 @@ pub type Character {
   pub readonly rows: Size,
 }
 
+pub data Extent { columns: Size, rows: Size }
+
+pub fn Character.extent(self) -> Extent { Extent { columns: @columns, rows: @rows } }
+
 // The widest left margin that every pose has.
 fn shared_margin(poses: Poses) -> Size {
   claim every pose in poses {

@@ -2,18 +2,18 @@
 // that's rounded here is kept, so the same angle is always the same cell.
 import math { tau }
 import extra/tui { Color, Frame, Style }
-import ./drawings { Character, Pose }
+import ./drawings { Extent, Pose }
 import ./paints
 import ./rings { Figure }
 import ./turns { Angle }
-import ./turntable { Turntable }
+import ./turntable { Layout, Turntable }
 
 // Lengths here are in rows, and a row is about this many columns long.
 const columns_per_row = 2.15
 const rim_width = 0.55
 const rim_mark_length = 2.0
 
-// Each ring's radius, as a share of the outer one's.
+// Each ring's radius, as a share of the one that the outer ring starts with.
 const ring_shares = [1.0, 0.6, 0.22]
 
 data Disc { column: F64, row: F64, radius: F64 }
@@ -25,7 +25,7 @@ pub fn draw(edit frame: Frame, turntable: Turntable, selected: Size) {
   // The red mark is at the table's real angle.
   claim before Disc.color_at(_, _, _, angle) { angle == turntable.angle }
 
-  disc = fit_disc(frame, turntable)
+  disc = fit_disc(frame, turntable.layout)
   draw_disc(edit frame, disc, turntable.angle)
   for stand in stands(disc, turntable) {
     ring = turntable.rings[stand.ring_index]
@@ -49,17 +49,22 @@ pub fn draw_pose(edit frame: Frame, column: Int, row: Int, pose: Pose, style: St
 }
 
 // The distance from the middle of a figure to its corners.
-fn reach(character: Character) -> F64 {
-  (F64(character.columns) / columns_per_row).hypot(F64(character.rows)) / 2.0
+fn reach(figure: Extent) -> F64 {
+  (F64(figure.columns) / columns_per_row).hypot(F64(figure.rows)) / 2.0
 }
 
 // A huge window doesn't get a huge table, as the eye can't link small figures that are far apart.
-fn fit_disc(frame: Frame, turntable: Turntable) -> Disc {
+fn fit_disc(frame: Frame, layout: Layout) -> Disc {
   column = F64(frame.columns) / 2.0
   row = F64(frame.rows) / 2.0
-  var roomy = 0.0
-  for ring in turntable.rings { roomy = max(roomy, 8.0 + 5.0 * reach(ring.character)) }
+  roomy = 8.0 + 5.0 * reach(layout.largest)
   Disc { column, row, radius: min(roomy, min(row, column / columns_per_row)) }
+}
+
+// The outer ring keeps just inside the rim, whatever its character is. The others never move.
+fn Disc.ring_radius(self, layout: Layout, ring_index: Size, figure: Extent) -> F64 {
+  outer = if ring_index == 0 { figure } else { layout.first_outer }
+  max(@radius - rim_width - reach(outer), 0.0) * ring_shares[ring_index]
 }
 
 fn radians(angle: Angle) -> F64 { F64(angle) / F64(turns.whole_turn) * tau }
@@ -116,10 +121,9 @@ fn stands(disc: Disc, turntable: Turntable) -> List<Stand> {
     }
   }
 
-  outer_radius = max(disc.radius - rim_width - reach(turntable.rings[0].character), 0.0)
   var stands = List<Stand>()
   for ring_index, ring in turntable.rings {
-    radius = outer_radius * ring_shares[ring_index]
+    radius = disc.ring_radius(turntable.layout, ring_index, ring.character.extent())
     for figure in 0..ring.count {
       position = ring.position(figure, turntable.angle)
       column = disc.column + radius * radians(position).sin() * columns_per_row

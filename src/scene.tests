@@ -1,3 +1,4 @@
+import ./drawings { Character }
 import ./rings { Ring }
 import ./screens
 import ./strobe { Strobe }

@@ -6,7 +6,7 @@ import ./paints
 import ./rings { Figure, Ring }
 import ./scene
 import ./turns { Travel }
-import ./turntable { Turntable }
+import ./turntable { Layout, Turntable }
 import ./words
 
 const min_columns = 31
@@ -21,12 +21,8 @@ const ruler_rows = 4
 // The rows for everything but the list of rings, the poses and the ruler.
 const other_rows = 12
 
-// There's room for three poses of any ring, so choosing another ring doesn't move the table.
-fn columns_for(turntable: Turntable) -> Size {
-  var columns = min_columns
-  for ring in turntable.rings { columns = max(columns, 3 * (ring.character.columns + 1)) }
-  columns
-}
+// There's room for three poses of any character, so that the strip never pushes the table aside.
+fn columns_for(layout: Layout) -> Size { max(min_columns, 3 * (layout.largest.columns + 1)) }
 
 pub fn show(turntable: Turntable, selected: Size) {
   // **The right prediction.** A pose that's shown as next is the chosen ring's, and belongs to a
@@ -49,7 +45,7 @@ pub fn show(turntable: Turntable, selected: Size) {
 
   ring = turntable.rings[selected]
   step = turntable.strobe.step()
-  ui.with_size(width: :fixed(columns_for(turntable)), (columns, rows) => {
+  ui.with_size(width: :fixed(columns_for(turntable.layout)), (columns, rows) => {
     for index, each_ring in turntable.rings { ring_line(each_ring, index, index == selected, step) }
     ui.label("─".repeat(columns), style: paints.faint)
     ui.label(words.headline(ring, step), style: paints.key)

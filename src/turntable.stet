@@ -1,4 +1,5 @@
 // The table as the latest flash showed it. It has no state for the dark between flashes.
+import ./drawings { Character, Extent }
 import ./eye
 import ./rings { Ring }
 import ./strobe { Strobe }
@@ -9,9 +10,31 @@ pub const max_rings = 3
 // From the outside in.
 pub type Rings = List<Ring> where 1 <= it.size <= max_rings
 
-pub type Turntable { pub strobe: Strobe, pub rings: Rings, pub readonly angle: Angle = 0 }
+// The sizes of figure that the table is built for. The screen is laid out from these, and not from
+// the rings as they are now, so that changing one ring can't move the figures of another.
+pub data Layout {
+  first_outer: Extent,  // the outer ring's first character, which the inner rings stand clear of
+  largest: Extent,      // room for any character that may be put on the table
+}
 
-pub fn Turntable.new(strobe: Strobe, take rings: Rings) -> Turntable { Turntable { strobe, rings } }
+pub type Turntable {
+  pub strobe: Strobe,
+  pub rings: Rings,
+  pub readonly layout: Layout,
+  pub readonly angle: Angle = 0,
+}
+
+// `cast` has the characters that may be put in a ring later.
+pub fn Turntable.new(strobe: Strobe, take rings: Rings, cast: [Character] = []) -> Turntable {
+  first_outer = rings[0].character.extent()
+  var largest = first_outer
+  for character in rings.map(ring => ring.character) + copy cast {
+    largest.columns = max(largest.columns, character.columns)
+    largest.rows = max(largest.rows, character.rows)
+  }
+
+  Turntable { strobe, rings, layout: Layout { first_outer, largest } }
+}
 
 // Turns the table to where the next flash catches it.
 pub fn Turntable.flash(edit self) {

@@ -56,10 +56,7 @@ table Change  | key: Str {
   three_rings | "3"
 }
 
-test "changing some rings moves neither the table nor the other rings' figures" (
-  blocks: [Block; 4],
-  change: Change,
-) {
+fn expect_only_its_rings_change(blocks: [Block], change: Change) {
   var toy = Toy.new(blocks, each((74, 20), (120, 50)))
   before = toy.press(each("n", "n\t", "n\t\t", "n1"))
   (chosen, ring_count) = (toy.app.selected, toy.app.turntable.rings.size)
@@ -74,4 +71,17 @@ test "changing some rings moves neither the table nor the other rings' figures" 
 
   expect_unmoved(before, after, changed)
   expect_unmoved(after, before, changed)
+}
+
+test "changing some rings moves neither the table nor the other rings' figures" (
+  blocks: [Block; 4],
+  change: Change,
+) {
+  expect_only_its_rings_change(blocks, change)
+}
+
+test "nothing else moves when the largest figure comes or goes" {
+  var blocks = [Block { columns: 1, rows: 1 }; 4]
+  blocks[each(0..4)] = Block { columns: 12, rows: 6 }
+  expect_only_its_rings_change(blocks, each(:swap, :one_ring, :three_rings))
 }
