@@ -11,6 +11,10 @@ test "a file from another editor reads the same" {
   expect read_poses("\u{feff}a\r\n Next \r\nb\r\nNEXT\r\n\r\n") == [["a"], ["b"]]
 }
 
+test "a no-break or wide space beside next doesn't join two poses" {
+  expect read_poses("a\nnext\u{a0}\nb\n\u{3000}next\nc") == [["a"], ["b"], ["c"]]
+}
+
 test "the largest character is accepted" {
   pose = "############\n".repeat(6)
   character = Character.new("wall", read_poses("{pose}next\n".repeat(24)))
