@@ -25,7 +25,7 @@ pub table Mistake  | message: LogLine {
 
 pub data BadDrawing { line_number: Int, mistake: Mistake }
 
-fn is_divider(line: Str) -> Bool { line.trim().equals_no_case_ascii("next") }
+fn is_divider(line: Str) -> Bool { unicode.trim(line).equals_no_case_ascii("next") }
 
 // Each line is in its own row, and only blank space to the right and below is left out.
 spec fn is_as_drawn(pose: [Text], lines: [Str]) -> Bool {
