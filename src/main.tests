@@ -119,12 +119,13 @@ test "a bad drawing stops the toy even among good ones, and its own file is name
   ]
 }
 
-test "a file that isn't UTF-8 is refused" {
+test "a file that isn't UTF-8 is refused, with the line" {
   run_as_written()
   Fs.files["cat.txt"] = ['o', '\n', 0xb0]
   Env.arguments.push("cat.txt")
   expect main() == 1 and Stdout.out.is_empty()
-  expect Log.lines == [`strobe: can't read "cat.txt": it isn't UTF-8 text`]
+  expect Log.lines
+    == ["strobe: cat.txt, line 2: this line isn't UTF-8 text. Save the file as UTF-8"]
 }
 
 test "a file can have 1 MiB, and no more" {
