@@ -128,6 +128,34 @@ test "a file that isn't UTF-8 is refused, with the line" {
     == ["strobe: cat.txt, line 2: this line isn't UTF-8 text. Save the file as UTF-8"]
 }
 
+// Anything that spoils a line: bytes that aren't UTF-8, a character that's cut short, a tab, an
+// invisible character, or too many columns.
+const spoilers: List<List<u8>> = [
+  [0xb0],
+  [0xe2, 0x94],
+  ['\t', 'o'],
+  copy "\u{200b}o".bytes,
+  copy "############".bytes,
+]
+
+test "whatever spoils a line of a file, the message names that line" {
+  run_as_written()
+  lines = ["\u{feff}o", "猫", "next", "", "é/", "next", "o"]
+  spoiled = each(0, 1, 4, 6)
+  (spoiler, ending) = (spoilers[each(0..spoilers.size)], each("\n", "\r\n"))
+  var content = List<u8>()
+  for index, line in lines {
+    if index > 0 { content.extend(ending) }
+    content.extend(line)
+    if index == spoiled { content.extend(spoiler) }
+  }
+
+  Fs.files["cat.txt"] = content
+  Env.arguments.push("cat.txt")
+  expect main() == 1 and Stdout.out.is_empty()
+  expect Log.lines is [message] and message.starts_with("strobe: cat.txt, line {spoiled + 1}: ")
+}
+
 test "a file can have 1 MiB, and no more" {
   run_as_written()
   extra = each(0, 1)
