@@ -21,9 +21,19 @@ pub table Mistake  | message: LogLine {
   too_many_poses   | "there are too many poses. A character can have 24"
   hidden_character | "this line has a tab or another hidden character. Draw with spaces"
   cant_be_shown    | "this line has an invisible character or a stray accent, which can't be shown"
+  not_utf8         | "this line isn't UTF-8 text. Save the file as UTF-8"
 }
 
 pub data BadDrawing { line_number: Int, mistake: Mistake }
+
+pub fn decode(content: [u8]) -> Str {
+  if content.find_invalid_utf8() is some(at) {
+    line_number = content[..at].count(byte => byte == '\n') + 1
+    fail BadDrawing { line_number, mistake: :not_utf8 }
+  }
+
+  content.utf8() else panic("it has no invalid bytes")
+}
 
 fn is_divider(line: Str) -> Bool { unicode.trim(line).equals_no_case_ascii("next") }
 

@@ -32,11 +32,11 @@ pub fn load(files: [cli.File]) -> List<Character> {
 }
 
 fn read_file(file: cli.File) -> Poses {
-  text = io.read_text(file.path(), max_bytes: max_file_bytes) catch e {
+  content = io.read(file.path(), max_bytes: max_file_bytes) catch e {
     fail LoadFailure { message: "can't read {e}" }
   }
 
-  drawings.read_poses(text) catch e {
+  drawings.read_poses(drawings.decode(content)) catch e {
     fail LoadFailure { message: "{file}, line {e.line_number}: {e.mistake.message}" }
   }
 }
