@@ -117,6 +117,13 @@ test "the shortest window drops the ruler, and still shows the tallest poses who
   expect not text.contains("┴")
 }
 
+test "the shortest window has the whole explanation, even below the tallest poses" {
+  ring = table_of("#\n".repeat(6), 6).rings[0]
+  dials = Strobe { turn_tenths: 9, flash_ms: 155 }
+  text = frame_of(Turntable.new(dials, [ring, ring, ring]), 0, rows: 18).text()
+  expect text.words().list().join(" ").ends_with(words.explanation(ring, dials.step()))
+}
+
 // The pose numbers on one row of the ruler, each with its color and its column from the middle.
 fn numbers_on(frame: Frame, row: Int) -> List<(Int, Int, tui.Color)> {
   screens.cells(frame).filter(cell => cell.row == row).filter_map(cell => {

@@ -174,6 +174,18 @@ test "the toy needs 74 columns and 20 rows" {
   expect Player.new(each((73, 20), (74, 19))).screen().contains("bigger")
 }
 
+test "the smallest window has the whole line of dials" {
+  expect Player.new((74, 20)).screen().contains("r reverse")
+}
+
+test "the smallest window has the whole help page" {
+  expect Player.new((74, 20)).press("?").contains("poses evenly.")
+}
+
+test "a window that's too small for the help asks for more room" {
+  expect Player.new((40, 12)).press("?").contains("bigger")
+}
+
 test "a screen of any size can be drawn" (columns: u8, rows: u8) {
   var player = Player.new((Int(columns), Int(rows)))
   _ = player.press("?")
