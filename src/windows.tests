@@ -5,7 +5,9 @@ import ./app { App }
 import ./drawings { Character }
 import ./paints
 import ./screens
+import ./strobe { Strobe }
 import ./view
+import ./words
 
 type Columns = Int where 1 <= it <= 12
 type Rows = Int where 1 <= it <= 6
@@ -84,4 +86,62 @@ test "nothing else moves when the largest figure comes or goes" {
   var blocks = [Block { columns: 1, rows: 1 }; 4]
   blocks[each(0..4)] = Block { columns: 12, rows: 6 }
   expect_only_its_rings_change(blocks, each(:swap, :one_ring, :three_rings))
+}
+
+// Turns the dials from where they are, to these or the nearest that the keys can reach.
+fn Toy.set_dials(edit self, dials: Strobe) {
+  while @app.turntable.strobe.turn_tenths != dials.turn_tenths {
+    @app.add_turn_time(i8((dials.turn_tenths - @app.turntable.strobe.turn_tenths).sign()))
+  }
+
+  while (dials.flash_ms - @app.turntable.strobe.flash_ms).abs() >= 5 {
+    @app.add_flash_time(i8((dials.flash_ms - @app.turntable.strobe.flash_ms).sign()))
+  }
+}
+
+// Text that doesn't fit ends in an ellipsis.
+fn Toy.expect_whole_words(edit self) {
+  screen = @press("").text()
+  help = @press("?").text()
+  if screen.contains("bigger") {
+    expect help == screen
+    return
+  }
+
+  expect not screen.contains("…") and screen.contains("r reverse") and screen.contains("q quit")
+  expect not help.contains("…") and help.contains("Press Esc to go back.")
+
+  strip_column = (screen.lines()[0].cut_text("▸").0).char_count()
+  strip = screen.lines().map(line => line.char_list()).map(chars => {
+    chars[min(strip_column, chars.size)..].map(char => "{char}").join("")
+  })
+
+  (ring, step) = (@app.ring(), @app.turntable.strobe.step())
+  said = strip.join("").replace(" ", "")
+  expect said.contains(words.headline(ring, step).replace(" ", ""))
+  expect said.contains(words.explanation(ring, step).replace(" ", ""))
+}
+
+type WindowColumns = Int where 70 <= it <= 84
+type WindowRows = Int where 18 <= it <= 30
+
+test "a window has all the words whole, or else asks for more room" (
+  block: Block,
+  dials: Strobe,
+  columns: WindowColumns,
+  rows: WindowRows,
+) {
+  var toy = Toy.new([block], (columns, rows))
+  toy.set_dials(dials)
+  _ = toy.press(each("1", "2", "3"))
+  toy.expect_whole_words()
+}
+
+test "the longest explanation is whole below poses of any height, in a window of any height" {
+  var toy = Toy.new([Block { columns: 1, rows: each(1..=6) }], (74, each(20..=28)))
+  toy.set_dials(Strobe { turn_tenths: 29, flash_ms: 1995 })
+  _ = toy.press(each("1", "2", "3") + "+".repeat(24) + "-")
+  explanation = words.explanation(toy.app.ring(), toy.app.turntable.strobe.step())
+  expect tui.wrap([tui.Run { text: explanation }], 31).size == 6
+  toy.expect_whole_words()
 }
