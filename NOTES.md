@@ -25,4 +25,4 @@
 - In a crowded ring, a figure that's lower on the screen covers those behind it.
 - A left margin that all of a character's poses share is cut off. A `next` at the very end of a file is ignored.
 - A file is refused if it has a blank pose, a tab or a hidden character inside a line, an accent that the screen has no cell for, bytes that aren't UTF-8, a pose that's too large or too many poses, with the line's number. One that's over 1 MiB is refused too. The toy then exits with 1, and doesn't start.
-- A window under 74 by 20 shows a request for more room. The strip drops its diagram first if it's short of rows, and then the end of its explanation.
+- A window under 74 by 20 shows a request for more room, in place of the help too. In any larger one, only a character's name is ever cut short. If the strip is short of rows, it drops its diagram, and then its dividing rows.

@@ -19,6 +19,7 @@ const keys = [
 ]
 
 pub fn show() {
+  ui.label("")
   ui.label("Clay Figures Under a Strobe: how it works", style: paints.key)
   ui.text(how_it_works)
   ui.label("")

@@ -18,8 +18,9 @@ const ruler_middle = ruler_left + ruler_half_width
 const ruler_gap = 10
 const ruler_rows = 4
 
-// The rows for everything but the list of rings, the poses and the ruler.
-const other_rows = 12
+// The rows for everything but the list of rings, the poses and the ruler. The explanation may need
+// six of them.
+const other_rows = 11
 
 // There's room for three poses of any character, so that the strip never pushes the table aside.
 fn columns_for(layout: Layout) -> Size { max(min_columns, 3 * (layout.largest.columns + 1)) }
@@ -46,18 +47,19 @@ pub fn show(turntable: Turntable, selected: Size) {
   ring = turntable.rings[selected]
   step = turntable.strobe.step()
   ui.with_size(width: :fixed(columns_for(turntable.layout)), (columns, rows) => {
+    // The words matter most. Without room to spare, the ruler goes, and then the two dividing rows.
+    spare_rows = rows - turntable.rings.size - ring.character.rows - other_rows
+
     for index, each_ring in turntable.rings { ring_line(each_ring, index, index == selected, step) }
-    ui.label("─".repeat(columns), style: paints.faint)
+    if spare_rows >= 0 { ui.label("─".repeat(columns), style: paints.faint) }
     ui.label(words.headline(ring, step), style: paints.key)
     ui.canvas(
       height: :fixed(ring.character.rows + 1),
       (edit frame) => draw_poses(edit frame, ring, step),
     )
     ui.label(words.poses_sentence(ring, step), style: paints.faint)
-    ui.label("")
-
-    // The explanation matters more than the ruler, if there isn't room for both.
-    if rows >= turntable.rings.size + ring.character.rows + ruler_rows + other_rows {
+    if spare_rows >= 0 { ui.label("") }
+    if spare_rows >= ruler_rows {
       ui.canvas(height: :fixed(ruler_rows), (edit frame) => draw_ruler(edit frame, ring, step))
     }
 

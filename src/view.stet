@@ -13,6 +13,9 @@ import ./words
 const min_columns = 74
 const min_rows = 20
 
+// In a narrower window than this, the line of dials leaves out the word "spin".
+const full_dials_columns = 79
+
 // This runs again after every key or timer, so the state only changes inside a handler.
 pub fn show(edit app: App) {
   // **Held views.** The table only turns at the strobe's beat, or when n asks for one flash.
@@ -25,12 +28,12 @@ pub fn show(edit app: App) {
   claim before ui.every(_, period) { period.ms() == old app.turntable.strobe.flash_ms }
 
   ui.column(height: :fill, style: paints.plain, () => ui.with_size((columns, rows) => {
-    if app.is_showing_help {
-      ui.column(width: :at_most(76), padding: (2, 1), () => help.show())
-    } else if columns >= min_columns and rows >= min_rows {
-      show_toy(app)
-    } else {
+    if columns < min_columns or rows < min_rows {
       ui.text("Please make the window bigger, to 80 by 24 or more. Press q to quit.")
+    } else if app.is_showing_help {
+      ui.column(width: :at_most(76), padding: (2, 0), () => help.show())
+    } else {
+      show_toy(app, columns)
     }
   }))
 
@@ -43,13 +46,13 @@ pub fn show(edit app: App) {
   if not app.is_showing_help { handle_toy_keys(edit app) }
 }
 
-fn show_toy(app: App) {
+fn show_toy(app: App, columns: Size) {
   ui.row(height: :fill, gap: 1, padding: (1, 0), () => {
     ui.canvas((edit frame) => scene.draw(edit frame, app.turntable, app.selected))
     strip.show(app.turntable, app.selected)
   })
 
-  dials_line(app)
+  dials_line(app, columns)
   keys_line(app)
 }
 
@@ -77,11 +80,12 @@ fn handle_toy_keys(edit app: App) {
 // Each key is listed with its shifted form, so that Shift and Caps Lock don't matter.
 fn is_typed(keys: Str) -> Bool { keys.char_list().any(key => ui.is_pressed(:char(key))) }
 
-fn dials_line(app: App) {
+fn dials_line(app: App, columns: Size) {
   strobe = app.turntable.strobe
-  direction = words.spin_arrow(strobe.is_clockwise)
+  arrow = words.spin_arrow(strobe.is_clockwise)
+  spin = if columns >= full_dials_columns { "spin {arrow}" } else { "{arrow}" }
   key_line(paints.plain, [
-    ("←→", "spin {direction} one turn in {strobe.turn_tenths / 10}.{strobe.turn_tenths % 10} s"),
+    ("←→", "{spin} one turn in {strobe.turn_tenths / 10}.{strobe.turn_tenths % 10} s"),
     ("↑↓", "flash every {strobe.flash_ms / 1000}.{(strobe.flash_ms % 1000).zero_pad(3)} s"),
     ("+-", app.ring().count.with_noun("figure", "figures")),
     ("r", "reverse"),

@@ -72,13 +72,13 @@ test "the explanation doesn't speak of another figure when it's the same one" {
   expect explanation(walkers(1), 6 * twelfth).contains("equally near both ways round")
 }
 
-// The strip has 7 rows of 31 columns for it.
+// The strip has 6 rows of 31 columns for it.
 test "the explanation is short enough at every setting of the dials" {
   ring = walkers(each(1..=24))
   for turn_tenths in 1..=36 {
     for flash_ms in 40..=2000 by 5 {
       text = explanation(ring, Strobe { turn_tenths, flash_ms }.step())
-      expect tui.wrap([tui.Run { text }], 31).size <= 7
+      expect tui.wrap([tui.Run { text }], 31).size <= 6
     }
   }
 }
