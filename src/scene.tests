@@ -239,3 +239,13 @@ test "an inner ring's figure is centered on its spot, whatever its size" {
   expect dot_spot is not none
   expect find(picture(Turntable.new(Strobe {}, [outer, big])), 'X') == dot_spot
 }
+
+test "figures that mirror each other stand on the same row" {
+  // A large character in the cast makes for a large table.
+  large = Character.new("wall", [List.filled(6, "############")])
+  turntable = Turntable.new(Strobe {}, [dotted_ring("o", each(4, 6, 12))], [large])
+  lines = picture(turntable, (140, each(18..=60))).lines().map(line => line.count("o"))
+
+  // Only the figures at the top and the bottom have no twin.
+  expect lines.count(figures => figures % 2 == 1) == 2
+}
