@@ -3,6 +3,9 @@
 ## Open questions
 - "Character drawings" is read as drawings made of keyboard characters, in text files. Pictures such as PNGs aren't read.
 - The spec doesn't say which figure the eye follows. Here it's the one that lands nearest, around its own ring, to where the watched figure just was. How alike two poses look plays no part.
+- Should the yellow and blue figures be drawn on top? In a crowded ring a figure can be hidden completely, as the yellow one sometimes is from 14 figures on an inner ring at 80 by 24. On top, they'd cover figures that stand in front of them.
+- Should a shared left margin count toward a pose's 12 columns? It does, so a small drawing that's indented far is refused as too wide, though the margin would be cut off.
+- Does the toy have to work with few colors? With NO_COLOR, the red mark and the blue figure on the table can't be told from the rest. With 16 colors, the inner ring is a shade of blue too.
 
 ## Rules that must always hold
 1. A figure never changes its pose, and never leaves its place on the table.
@@ -18,11 +21,12 @@
 - A lone figure that lands half a turn away is ambiguous too.
 - Poses repeat around a ring. If the figures aren't a whole number of sets, the strip says that poses in order or reversed have a hiccup, and a ring with fewer figures than poses leaves the last ones out.
 - Changing a ring's character or number of figures sets it up afresh, at once, with the eye on its first figure. The table doesn't turn.
+- A ring that's taken away and brought back has the same character, but its usual number of figures.
 - The table and the strip are sized for the largest character that `c` can reach, so only a new window size changes them. The outer ring keeps just inside the rim, and the inner rings stay where they started, even if a larger character then overlaps them.
 - A new spin counts from the next flash. A longer interval doesn't delay the flash that's already on its way.
 - A flash that comes late is still one step, so a slow terminal slows the toy and never skips a view.
 - The first three loaded characters get a ring each, and the outer ring starts matched. `c` reaches the rest, and the built-in ones.
 - In a crowded ring, a figure that's lower on the screen covers those behind it.
-- A left margin that all of a character's poses share is cut off. A `next` at the very end of a file is ignored.
+- A left margin that all of a character's poses share is cut off. A line that only says `next` always divides poses, whatever its case and the spaces around it, so a drawing can't have such a line. One at the very end of a file is ignored.
 - A file is refused if it has a blank pose, a tab or a hidden character inside a line, an accent that the screen has no cell for, bytes that aren't UTF-8, a pose that's too large or too many poses, with the line's number. One that's over 1 MiB is refused too. The toy then exits with 1, and doesn't start.
 - A window under 74 by 20 shows a request for more room, in place of the help too. In any larger one, only a character's name is ever cut short. If the strip is short of rows, it drops its diagram, and then its dividing rows.

@@ -50,10 +50,11 @@ keep one drawing in each file, list those files in order, and they become the po
 For every spin, flash interval and number of figures:
 - A flash turns the table by exactly the flash interval over the time for one turn. Nothing else
   turns it, and it only turns at `n` or, unless it's paused, at a timer that's set to that interval.
-- Each figure has the same place on the table at every angle. No flash or dial changes a figure's
-  pose. Changing one ring's character or figures, or the number of rings, leaves the others alone.
-- The scene works from a list of every figure in every ring, each at its exact place for the table's
-  angle. The red mark is worked out from that angle too.
+- Each figure keeps its place around its ring, however the table has turned. No flash or dial
+  changes a figure's pose. Changing one ring's character or figures, or the number of rings, leaves
+  the other rings with the same figures at the same angles.
+- The scene works from a list of every figure in every ring, each at its exact angle. The red mark
+  is worked out from the table's angle too.
 - A ring is matched just when the dials give a whole number of gaps. Each flash then puts a figure
   exactly where each one stood before, and the eye stays on its spot, so it never drifts. The outer
   ring starts matched, and matching always works for the chosen ring.
@@ -68,15 +69,17 @@ pose. All that's cut is blank space to the right and below, and one left margin 
 
 ### Only tested
 The proofs stop at exact angles and lines of text. These are only tested:
+- The table's size, and how far each ring is from its middle.
 - Rounding angles to cells, and painting the figures, the red mark and the strip's cards and ruler.
-- The strip's other words, and its fractions.
+- The strip's other words, its fractions, and that all the words fit the window.
 - Which key does what, and that the timer gives one flash at each beat.
 - Reading and grouping files, spotting the dividers, which drawings are refused, and the line number
   that's given.
 
 src/play.tests presses generated keys, and compares the screen with a plain model after each step:
 every figure's cell, pose and color, the red mark, the strip's cards and the dials. It uses figures
-of one cell in a window of 80 by 24. Larger drawings and other windows have fewer, separate tests.
+of one cell in a window of 80 by 24. For other sizes of drawing and window, src/windows.tests
+checks that changing one ring moves nothing else, and that no words are cut off.
 test/run.stet plays the built program on a real terminal.
 
 ### Checked at run time
