@@ -1,4 +1,5 @@
 // A Session runs the view with no terminal.
+import ./screens
 import ./turns
 
 const up = "\x1b[A"
@@ -16,9 +17,11 @@ fn Player.new(size: (Int, Int) = (80, 24)) -> Player {
   player
 }
 
-fn Player.screen(edit self) -> Text {
-  @session.render((edit provider) => with ui.View = edit provider { show(edit @app) }).text()
+fn Player.frame(edit self) -> tui.Frame {
+  @session.render((edit provider) => with ui.View = edit provider { show(edit @app) })
 }
+
+fn Player.screen(edit self) -> Text { @frame().text() }
 
 fn Player.press(edit self, keys: Str) -> Text {
   @session.send_keys(keys)
@@ -122,6 +125,32 @@ test "the frogs stay where they are when the walkers are swapped for sparks" {
   var player = Player.new(each((80, 24), (140, 50)))
   spots = frog_spots(player.press(" "))
   expect spots.size == 2 and frog_spots(player.press("cc")) == spots
+}
+
+fn shape_in(cells: [screens.Cell], style: Style) -> List<Text> {
+  screens.shape(cells.filter(cell => cell.color == style.color))
+}
+
+test "the yellow and blue sparks are always on the table, even among 24" {
+  var player = Player.new()
+  _ = player.press(" \t\t" + "+".repeat(18) + left)
+  for _ in 0..200 {
+    player.session.send_keys("n")
+    figures = screens.figure_cells(player.frame())
+    expect (shape_in(figures, paints.watched).size, shape_in(figures, paints.next).size) == (1, 1)
+  }
+}
+
+test "the yellow frog has every mark that its card has, even among 24" {
+  var player = Player.new()
+  _ = player.press(" \t" + "+".repeat(14) + up)
+  for _ in 0..200 {
+    player.session.send_keys("n")
+    frame = player.frame()
+    card = screens.cells(frame).filter(cell => cell.column >= 48 and 6 <= cell.row < 9)
+    expect shape_in(card, paints.watched).join("").contains("@")
+    expect shape_in(screens.figure_cells(frame), paints.watched) == shape_in(card, paints.watched)
+  }
 }
 
 test "any keys can be pressed, and none but n moves the table" (choices: List<u8>) {
