@@ -225,6 +225,69 @@ test "in a crowded ring, the lower figure covers the one behind it" {
   expect view.count("C") == 72 and view.count("A") < view.count("B") < 72
 }
 
+type BlockColumns = Int where 1 <= it <= 12
+type BlockRows = Int where 1 <= it <= 6
+data BlockRing { columns: BlockColumns, rows: BlockRows, count: FigureCount }
+
+// A letter for every figure of every ring, so that a cell shows whose it is.
+const figure_letters = [
+  "ABCDEFGHIJKLMNOPQRSTUVWX", "abcdefghijklmnopqrstuvwx", "αβγδεζηθικλμνξοπρστυφχψω",
+]
+
+fn BlockRing.ring(self, index: Size) -> Ring {
+  poses: List<Pose> = figure_letters[index].char_list()
+    .map(letter => { List.filled(@rows, "{letter}".repeat(@columns)) })
+
+  Ring.new(Character.new("block", poses), @count)
+}
+
+// Each cell shows the watched figure if that's there, or else a predicted one, or else the lowest.
+fn expect_right_overlaps(blocks: [BlockRing; 3], dials: Strobe, selected: RingIndex) {
+  var turntable = Turntable.new(dials, List.filled_by(3, i => blocks[i].ring(i)))
+  size = each((32, 18), screens.table_size)
+  for _ in 0..3 {
+    turntable.flash()
+    var frame = Frame.new(size)
+    draw(edit frame, turntable, selected)
+
+    chosen = turntable.rings[selected]
+    placed = stands(fit_disc(frame, turntable.layout), turntable)
+    for cell in screens.cells(frame) {
+      there = placed.filter(stand => {
+        0 <= cell.column - stand.column < blocks[stand.ring_index].columns
+          and 0 <= cell.row - stand.row < blocks[stand.ring_index].rows
+      })
+
+      top = there.max_by(stand => {
+        is_watched = stand.ring_index == selected and stand.figure == chosen.watched
+        is_next = stand.ring_index == selected and chosen.next(dials.step()).has(stand.figure)
+        (is_watched, is_next, stand.row, stand.ring_index, stand.position)
+      }) else continue
+
+      expect cell.glyph == figure_letters[top.ring_index].char_list()[top.figure]
+    }
+  }
+}
+
+test "yellow covers every figure, blue all the rest, and otherwise the lower one covers" (
+  blocks: [BlockRing; 3],
+  dials: Strobe,
+  selected: RingIndex,
+) {
+  expect_right_overlaps(blocks, dials, selected)
+}
+
+test "of a tie's two blue figures the lower one covers, wherever they are around the ring" {
+  blocks = [BlockRing { columns: 7, rows: 4, count: 12 }; 3]
+  dials = Strobe { turn_tenths: 24, flash_ms: each(100, 500, 900, 1500) }
+  expect_right_overlaps(blocks, dials, each(0..3))
+}
+
+test "a figure that's both watched and predicted is yellow" {
+  figures = screens.figure_cells(frame_of(table_of("o", 1, Strobe {})))
+  expect figures.map(cell => cell.color) == [paints.watched.color]
+}
+
 test "what's behind a figure shows beside each line, but not through it" {
   var frame = Frame.new((5, 2))
   for row in 0..2 { frame.put(0, row, ".....", paints.plain) }
