@@ -21,13 +21,20 @@ data Disc { column: F64, row: F64, radius: F64 }
 // A figure that's ready to be drawn. The column and row are those of its top left corner.
 data Stand { row: Int, column: Int, position: Angle, ring_index: Size, figure: Figure }
 
+// What a figure is to the eye. One in a higher layer is drawn over any in a lower one.
+table Role | layer: Int {
+  other    | 0
+  next     | 1
+  watched  | 2
+}
+
 pub fn draw(edit frame: Frame, turntable: Turntable, selected: Size) {
   // The red mark is at the table's real angle.
   claim before Disc.color_at(_, _, _, angle) { angle == turntable.angle }
 
   disc = fit_disc(frame, turntable.layout)
   draw_disc(edit frame, disc, turntable.angle)
-  for stand in stands(disc, turntable) {
+  for stand in layered(stands(disc, turntable), turntable, selected) {
     ring = turntable.rings[stand.ring_index]
     style = Style { ..figure_style(turntable, stand, selected), background: paints.table_top }
     draw_pose(
@@ -146,11 +153,35 @@ fn first_cell(middle: F64, size: Size) -> Int {
   (middle - F64(size) / 2.0 + 0.001).round().to_int() else panic("a frame's size is finite")
 }
 
-fn figure_style(turntable: Turntable, stand: Stand, selected: Size) -> Style {
-  if stand.ring_index != selected { return paints.clay(stand.ring_index) }
+// The order to draw them in. The sort is stable, so each layer still goes from back to front.
+fn layered(stands: [Stand], turntable: Turntable, selected: Size) -> List<Stand> {
+  require selected < turntable.rings.size
+
+  claim is_permutation(result, stands)
+
+  // **Never covered.** No other figure comes after the watched one.
+  spec watched = turntable.rings[selected].watched
+  claim every i, stand in result {
+    if stand.ring_index == selected and stand.figure == watched {
+      every later in result[i..] { later.ring_index == selected and later.figure == watched }
+    }
+  }
+
+  stands.sorted_by(stand => role_of(turntable, stand, selected).layer)
+}
+
+fn role_of(turntable: Turntable, stand: Stand, selected: Size) -> Role {
+  if stand.ring_index != selected { return :other }
 
   ring = turntable.rings[selected]
-  if stand.figure == ring.watched { return paints.watched }
-  if ring.next(turntable.strobe.step()).has(stand.figure) { return paints.next }
-  paints.clay(selected)
+  if stand.figure == ring.watched { return :watched }
+  if ring.next(turntable.strobe.step()).has(stand.figure) { :next } else { :other }
+}
+
+fn figure_style(turntable: Turntable, stand: Stand, selected: Size) -> Style {
+  match role_of(turntable, stand, selected) {
+    :watched => paints.watched
+    :next => paints.next
+    :other => paints.clay(stand.ring_index)
+  }
 }

@@ -221,7 +221,10 @@ test "a matched inner ring covers the same cells at every flash, whichever way i
 
 test "in a crowded ring, the lower figure covers the one behind it" {
   drawing = ["A", "B", "C", "D"].map(letter => "{letter.repeat(12)}\n".repeat(6)).join("next\n")
-  view = picture(table_of(drawing, 4, Strobe {}), (32, 18))
+  rings = [table_of(drawing, 4, Strobe {}).rings[0], dotted_ring("o", 1)]
+  var frame = Frame.new((32, 18))
+  draw(edit frame, Turntable.new(Strobe {}, rings), 1)  // The eye is on the other ring.
+  view = frame.text()
   expect view.count("C") == 72 and view.count("A") < view.count("B") < 72
 }
 
