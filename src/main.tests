@@ -110,6 +110,44 @@ test "a bad drawing is reported before the screen is taken" {
     == ["strobe: cat.txt, line 3: this line is too wide. A pose can be 12 columns across"]
 }
 
+// Runs the program afresh, and returns its last screen, or else its complaint.
+fn outcome_of(files: [(Text, Text)]) -> Text {
+  (Env.arguments, Stdout.out, Log.lines) = ([], [], [])
+  exit_code = run_with(files)
+  expect exit_code == if Log.lines.is_empty() { 0 } else { 1 }
+  if exit_code == 0 { last_screen() } else { Log.lines.join("\n") }
+}
+
+fn indented(spaces: Int, line: Str) -> Text { " ".repeat(spaces) + line }
+
+fn too_wide_at(file: Str, line_number: Int) -> Text {
+  "strobe: {file}, line {line_number}: this line is too wide. A pose can be 12 columns across"
+}
+
+test "a small drawing in the middle of the page is shown as it is at the left" {
+  run_as_written()
+  at_left = outcome_of([("a.txt", "\\o/\nnext\n_o_")])
+  expect at_left.contains("_o_")
+  expect outcome_of([("a.txt", "{indented(12, `\o/`)}\nnext\n{indented(12, "_o_")}")]) == at_left
+}
+
+test "the twelve columns are counted from the margin that all the poses share" {
+  run_as_written()
+  screen = outcome_of([("a.txt", "{indented(20, "o")}\nnext\n{indented(31, "o")}")])
+  expect screen == outcome_of([("a.txt", "o\nnext\n{indented(11, "o")}")])
+  expect outcome_of([("a.txt", "{indented(20, "o")}\nnext\n{indented(32, "o")}")])
+    == too_wide_at("a.txt", 3)
+}
+
+test "single drawings that each fit can be too wide together" {
+  run_as_written()
+  a = ("a.txt", indented(20, "o"))
+  b = ("b.txt", indented(32, "o"))
+  expect outcome_of([a]).contains("12 × a") and outcome_of([b]).contains("12 × b")
+  expect outcome_of([a, b]) == too_wide_at("b.txt", 1)
+  expect outcome_of([b, a]) == too_wide_at("b.txt", 1)
+}
+
 test "a bad drawing stops the toy even among good ones, and its own file is named" {
   run_as_written()
   expect run_with([("cat.txt", "o"), ("dog.txt", "o\no\u{200b}"), ("owl.txt", "o")]) == 1
