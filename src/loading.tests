@@ -1,0 +1,107 @@
+import system { FakeDisk, FakeEnv }
+
+with Env = FakeEnv.new(), Fs, Disk = FakeDisk.new()
+
+data Arguments { files: List<cli.File> }
+
+Arguments is cli.Cli { files as "FILE" }
+
+// Saves the texts as 0.txt, 1.txt and so on, and loads them in that order.
+fn load_texts(texts: [Text]) -> List<Character> {
+  Env.arguments = List.filled_by(texts.size, i => "{i}.txt")
+  for i, text in texts { Fs.files["{i}.txt"] = copy text.bytes }
+  load((cli.read<Arguments>("strobe") catch _ { panic("the names are good") }).files)
+}
+
+table Marks | text: Str      | columns: Int {
+  blank     | ""             | 0
+  dot       | "o"            | 1
+  eyebrow   | " \u{361}"     | 1
+  wide      | "猫 猫"        | 5
+  long      | "<-------->"   | 10
+  longest   | "<---------->" | 12
+}
+
+type Indent = Int where 0 <= it <= 3
+data Line { indent: Indent, marks: Marks }
+type Lines = List<Line> where it.size <= 2
+data Sketch { above: Lines, dot_indent: Indent }
+type Sheet = List<Sketch> where 1 <= it.size <= 2
+type Sheets = List<Sheet> where 1 <= it.size <= 4
+
+// A dot on the last line keeps the pose from being blank.
+fn Sketch.lines(self) -> List<Line> { copy @above + [Line { indent: @dot_indent, marks: :dot }] }
+
+// The lines as they're typed, so many columns further to the right.
+fn Sketch.typed(self, shift: Int) -> List<Text> {
+  @lines().map(line => {
+    if line.marks is :blank { "" } else { " ".repeat(shift + line.indent) + line.marks.text }
+  })
+}
+
+// The poses of the character that this file belongs to.
+fn sketches_with(sheet: Sheet, sheets: [Sheet]) -> List<Sketch> {
+  if sheet.size > 1 { return copy sheet }
+  sheets.filter(other => other.size == 1).map(other => other[0])
+}
+
+fn margin_of(sketches: [Sketch]) -> Int {
+  drawn = sketches.flat_map(sketch => sketch.lines()).filter(line => line.marks is not :blank)
+  drawn.map(line => line.indent).min() else panic("every pose has a dot")
+}
+
+// The first line that ends over 12 columns from its character's margin, as the message names it.
+fn first_too_wide(sheets: [Sheet]) -> Text? {
+  for file, sheet in sheets {
+    margin = margin_of(sketches_with(sheet, sheets))
+    var line_number = 0
+    for sketch in sheet {
+      for line in sketch.lines() {
+        line_number += 1
+        if line.indent + line.marks.columns - margin > 12 {
+          return "{file}.txt, line {line_number}"
+        }
+      }
+
+      line_number += 1
+    }
+  }
+
+  none
+}
+
+test "wherever on the page they're drawn, files give the same poses or the same complaint" (
+  sheets: Sheets,
+) {
+  shift = each(0, 9, 40, 1000)
+  texts = sheets.map(sheet => sheet.map(sketch => sketch.typed(shift).join("\n")).join("\nnext\n"))
+  loaded = load_texts(texts) catch e {
+    place = first_too_wide(sheets) else "no line"
+    expect "{e.message}" == "{place}: this line is too wide. A pose can be 12 columns across"
+    return
+  }
+
+  expect first_too_wide(sheets) is none
+  for character in loaded {
+    file = character.name.to_int() else panic("the files are numbered")
+    sketches = sketches_with(sheets[file], sheets)
+    expect character.poses.map(pose => pose.join("\n"))
+      == sketches.map(sketch => sketch.typed(-margin_of(sketches)).join("\n"))
+  }
+}
+
+test "the line that's named is the first too wide, though a later one is too wide by itself" {
+  margin = " ".repeat(20)
+  too_wide = "{margin}#############"
+  texts: List<Text> = each(
+    ["{margin}o", "{margin}{margin}o", too_wide],
+    ["{margin}o", "{margin}{margin}o", "{too_wide}\nnext\n{margin}o"],
+    ["{margin}o", "{too_wide}\nnext\n{margin}o", too_wide],
+  )
+  _ = load_texts(texts) catch e {
+    expect "{e.message}".starts_with("1.txt, line 1: this line is too wide")
+    return
+  }
+
+  panic("it wasn't refused")
+}
