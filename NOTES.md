@@ -3,7 +3,6 @@
 ## Open questions
 - "Character drawings" is read as drawings made of keyboard characters, in text files. Pictures such as PNGs aren't read.
 - The spec doesn't say which figure the eye follows. Here it's the one that lands nearest, around its own ring, to where the watched figure just was. How alike two poses look plays no part.
-- Should a shared left margin count toward a pose's 12 columns? It does, so a small drawing that's indented far is refused as too wide, though the margin would be cut off.
 - Does the toy have to work with few colors? With NO_COLOR, the red mark and the blue figure on the table can't be told from the rest. With 16 colors, the inner ring is a shade of blue too.
 
 ## Rules that must always hold
@@ -14,6 +13,7 @@
 5. When two neighbors are equally near, I'm told that the direction is ambiguous, and only then.
 6. My drawing is shown as I drew it, or else I'm told what's wrong with it and where.
 7. The figure that I'm watching is never covered by another.
+8. A drawing that fits 12 by 6 is never refused for how far from the left I drew it.
 
 ## Other rules
 - Forward means the way that the table really spins, so reversing the spin doesn't swap the words.
@@ -27,6 +27,8 @@
 - A flash that comes late is still one step, so a slow terminal slows the toy and never skips a view.
 - The first three loaded characters get a ring each, and the outer ring starts matched. `c` reaches the rest, and the built-in ones.
 - The yellow figure is drawn over every other, of any ring, and a blue one over all but the yellow one. Among the rest, and between the two blue ones of a tie, the one that's lower on the screen covers. A figure that's both watched and predicted is yellow.
-- A left margin that all of a character's poses share is cut off. A line that only says `next` always divides poses, whatever its case and the spaces around it, so a drawing can't have such a line. One at the very end of a file is ignored.
+- A left margin that all of a character's poses share is cut off, even if they come from several files, and the 12 columns are counted after that. A margin is made of ordinary spaces, so a no-break or wide space is part of the drawing.
+- Of the lines that are still too wide, the first is named, in the order that the files were listed. Any other kind of mistake is named before those.
+- A line that only says `next` always divides poses, whatever its case and the spaces around it, so a drawing can't have such a line. One at the very end of a file is ignored.
 - A file is refused if it has a blank pose, a tab or a hidden character inside a line, an accent that the screen has no cell for, bytes that aren't UTF-8, a pose that's too large or too many poses, with the line's number. One that's over 1 MiB is refused too. The toy then exits with 1, and doesn't start.
 - A window under 74 by 20 shows a request for more room, in place of the help too. In any larger one, only a character's name is ever cut short. If the strip is short of rows, it drops its diagram, and then its dividing rows.

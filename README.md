@@ -42,9 +42,12 @@ Draw each pose in a text file, with a line that says `next` between them:
     _o_
     / \
 
-A pose can be 12 columns by 6 lines, and a character can have 24 poses. Blank lines above a pose
-count, which is how a figure hops. Each file with several poses is one character. If you'd rather
-keep one drawing in each file, list those files in order, and they become the poses of one character.
+A pose can be 12 columns by 6 lines, and a character can have 24 poses. Draw as far from the left as
+you like, since the columns are counted from the margin that all of a character's poses share. Blank
+lines above a pose count, which is how a figure hops.
+
+Each file with several poses is one character. If you'd rather keep one drawing in each file, list
+those files in order, and they become the poses of one character.
 
 ## What's proved
 For every spin, flash interval and number of figures:

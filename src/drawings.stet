@@ -71,6 +71,16 @@ pub fn read_poses(text: Str) -> Poses {
   poses
 }
 
+// The number of the line on which each pose begins.
+pub fn first_line_numbers(text: Str) -> List<Int> {
+  var numbers: List<Int> = [1]
+  for index, line in text.lines() {
+    if is_divider(line) { numbers.push(index + 2) }
+  }
+
+  numbers
+}
+
 fn read_pose(lines: [Str], first_line_number: Int) -> Pose {
   claim if succeeds { is_as_drawn(result, lines) }
   claim if succeeds {
@@ -104,19 +114,20 @@ fn read_pose(lines: [Str], first_line_number: Int) -> Pose {
   pose
 }
 
+// A line's width isn't judged here, since that depends on the character's other poses.
 fn mistake_in(line: Str, row: Size) -> Mistake? {
   if row >= max_pose_rows { return :too_tall }
   if line.chars.any(char => char.is_unsafe_to_print()) { return :hidden_character }
-  if tui.display_width(line) > max_pose_columns { return :too_wide }
   if not can_be_shown(line) { return :cant_be_shown }
   none
 }
 
 // The screen leaves out whatever has no cell to go in, so the line is tried on one.
 fn can_be_shown(line: Str) -> Bool {
-  var frame = tui.Frame.new((max_pose_columns, 1))
-  frame.put(0, 0, line, tui.Style {})
-  frame.text().trim_end() == line
+  marks = line[indent(line)..]
+  var frame = tui.Frame.new((tui.display_width(marks), 1))
+  frame.put(0, 0, marks, tui.Style {})
+  frame.text().trim_end() == marks
 }
 
 // The number of bare spaces that a line begins with. One that carries an accent is part of the
@@ -134,6 +145,7 @@ pub type Character {
   pub readonly columns: Size,
   pub readonly rows: Size,
 }
+  claim @columns <= max_pose_columns
 
 pub data Extent { columns: Size, rows: Size }
 
@@ -144,6 +156,10 @@ fn shared_margin(poses: Poses) -> Size {
   claim every pose in poses {
     every line in pose { line.is_empty() or result <= indent(line) }
   }
+
+  claim any pose in poses {
+    any line in pose { not line.is_empty() and result == indent(line) }
+  } or poses.all(pose => pose.all(line => line.is_empty()))
 
   drawn_lines = poses.flat_map(pose => pose.filter(line => not line.is_empty()))
   drawn_lines.map(line => indent(line)).min() else 0
@@ -160,17 +176,32 @@ fn moved_left(pose: Pose, margin: Size) -> Pose {
   pose.map(line => if line.is_empty() { "" } else { copy line[margin..] })
 }
 
+pub data TooWide { pose_index: Size, row: Size }
+
 // Only a left margin that every pose shares is cut off, so the poses stay lined up as drawn.
 pub fn Character.new(name: Str, poses: Poses) -> Character {
-  claim result.poses.size == poses.size
-  claim every i, pose in poses { is_moved_left(result.poses[i], pose, shared_margin(poses)) }
+  claim if succeeds {
+    result.poses.size == poses.size
+      and every i, pose in poses { is_moved_left(result.poses[i], pose, shared_margin(poses)) }
+  }
+
+  // **Anywhere on the page.** It's only refused for a line that's too wide without the margin.
+  claim if fails TooWide { pose_index, row } {
+    pose_index < poses.size
+      and row < poses[pose_index].size
+      and tui.display_width(moved_left(poses[pose_index], shared_margin(poses))[row]) > 12
+  }
 
   margin = shared_margin(poses)
   trimmed: Poses = poses.map(pose => moved_left(pose, margin))
   var columns = 0, rows = 0
-  for pose in trimmed {
+  for pose_index, pose in trimmed {
     rows = max(rows, pose.size)
-    for line in pose { columns = max(columns, tui.display_width(line)) }
+    for row, line in pose {
+      width = tui.display_width(line)
+      if width > max_pose_columns { fail TooWide { pose_index, row } }
+      columns = max(columns, width)
+    }
   }
 
   Character { name, poses: trimmed, columns, rows }
@@ -184,6 +215,6 @@ const bird: Str = embed "characters/bird.txt"
 // The characters that come with the toy.
 pub fn built_in() -> List<Character> {
   [("walker", walker), ("frog", frog), ("spark", spark), ("bird", bird)].map(((name, text)) => {
-    Character.new(name, read_poses(text) catch _ { panic("a built-in drawing is bad") })
+    Character.new(name, read_poses(text)) catch _ { panic("a built-in drawing is bad") }
   })
 }

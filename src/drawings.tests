@@ -1,5 +1,9 @@
 fn is_refused(text: Str, line_number: Int, mistake: Mistake) -> Bool {
-  _ = read_poses(text) catch e { return e == BadDrawing { line_number, mistake } }
+  poses = read_poses(text) catch e { return e == BadDrawing { line_number, mistake } }
+  _ = Character.new("any", poses) catch e {
+    return mistake is :too_wide and first_line_numbers(text)[e.pose_index] + e.row == line_number
+  }
+
   false
 }
 
@@ -53,6 +57,18 @@ test "only the margin that all the poses share is cut off" {
   expect character.poses == [[" o"], ["", "o"]] and character.columns == 2 and character.rows == 2
 }
 
+test "a pose can reach the twelfth column from the margin" {
+  character = Character.new("dot", read_poses("{" ".repeat(20)}o\nnext\n{" ".repeat(31)}o"))
+  expect character.poses == [["o"], ["           o"]] and character.columns == 12
+}
+
+test "a wide margin hides no other mistake" {
+  margin = " ".repeat(20)
+  expect is_refused("{margin}\to", 1, :hidden_character)
+  expect is_refused("{margin}o\n{margin}o\u{200b}o", 2, :cant_be_shown)
+  expect is_refused("{margin}o\n\u{feff}{margin}o", 2, :cant_be_shown)
+}
+
 test "a character's box fits its tallest and widest poses, wherever they come" {
   character = Character.new("dot", read_poses("o\nnext\no\no\no\nnext\no猫o\nnext\no"))
   expect (character.columns, character.rows) == (4, 3)
@@ -69,7 +85,7 @@ table Piece | text: Str {
 
 test "a drawing that's accepted fits the limits, and loses no mark" (pieces: List<Piece>) {
   text = pieces.map(piece => piece.text).join("")
-  character = Character.new("any", read_poses(text) catch _ { return })
+  character = Character.new("any", read_poses(text)) catch _ { return }
   expect character.columns <= max_pose_columns and character.rows <= max_pose_rows
 
   marks = character.poses.map(pose => pose.join("")).join("").replace(" ", "")
@@ -77,7 +93,7 @@ test "a drawing that's accepted fits the limits, and loses no mark" (pieces: Lis
 }
 
 test "any text is read or refused" (text: Text) {
-  _ = Character.new("any", read_poses(text) catch _ { return })
+  _ = Character.new("any", read_poses(text)) catch _ { return }
 }
 
 expect built_in().map(character => character.poses.size) == [4, 5, 3, 4]

@@ -1,7 +1,7 @@
 // Turns the files on the command line into characters.
 import cli
 import io
-import ./drawings { Character, Poses }
+import ./drawings { BadDrawing, Character, Poses }
 import ./turns
 
 // This is far more than the largest character needs, so a larger file isn't a drawing.
@@ -9,36 +9,65 @@ const max_file_bytes = 1 << 20
 
 pub data LoadFailure { message: LogLine }
 
+// A character's poses, and where each begins: the index of its file, and the number of its line.
+data Sheet { name: Text, poses: Poses, starts: List<(Size, Int)> }
+
+pub fn load(files: [cli.File]) -> List<Character> {
+  var characters = List<Character>(), too_wide = List<(Size, Int)>()
+  for sheet in gather(files) {
+    character = Character.new(sheet.name, sheet.poses) catch e {
+      (file_index, first_line_number) = sheet.starts[e.pose_index]
+      too_wide.push((file_index, first_line_number + e.row))
+      continue
+    }
+
+    characters.push(character)
+  }
+
+  // One character's files may be listed on both sides of another's.
+  if too_wide.min() is some((file_index, line_number)) {
+    fail refusal(files[file_index], BadDrawing { line_number, mistake: :too_wide })
+  }
+
+  characters
+}
+
 // A file with several poses is a character. The files that hold one drawing each are the poses of
 // one more, which takes the name and the place of the first of them.
-pub fn load(files: [cli.File]) -> List<Character> {
-  var sheets = List<(Text, Poses)>(), loose_index: Size? = none
-  for file in files {
-    poses = read_file(file)
-    if poses.size == 1 and loose_index is some(index) {
-      edit gathered = sheets[index].1
-      if gathered.size == turns.max_figures {
+fn gather(files: [cli.File]) -> List<Sheet> {
+  var sheets = List<Sheet>(), loose_index: Size? = none
+  for file_index, file in files {
+    sheet = read_file(file, file_index)
+    if sheet.poses.size == 1 and loose_index is some(index) {
+      edit gathered = sheets[index]
+      if gathered.poses.size == turns.max_figures {
         fail LoadFailure { message: "{file}: {drawings.Mistake.too_many_poses.message}" }
       }
 
-      gathered.push(poses[0])
+      gathered.poses.push(sheet.poses[0])
+      gathered.starts.push(sheet.starts[0])
     } else {
-      if poses.size == 1 { loose_index = sheets.size }
-      sheets.push((name_of(file.text()), poses))
+      if sheet.poses.size == 1 { loose_index = sheets.size }
+      sheets.push(sheet)
     }
   }
 
-  sheets.map(((name, poses)) => Character.new(name, poses))
+  sheets
 }
 
-fn read_file(file: cli.File) -> Poses {
+fn read_file(file: cli.File, file_index: Size) -> Sheet {
   content = io.read(file.path(), max_bytes: max_file_bytes) catch e {
     fail LoadFailure { message: "can't read {e}" }
   }
 
-  drawings.read_poses(drawings.decode(content)) catch e {
-    fail LoadFailure { message: "{file}, line {e.line_number}: {e.mistake.message}" }
-  }
+  text = drawings.decode(content) catch e { fail refusal(file, e) }
+  poses = drawings.read_poses(text) catch e { fail refusal(file, e) }
+  starts = drawings.first_line_numbers(text)[..poses.size].map(number => (file_index, number))
+  Sheet { name: name_of(file.text()), poses, starts }
+}
+
+fn refusal(file: cli.File, bad: BadDrawing) -> LoadFailure {
+  LoadFailure { message: "{file}, line {bad.line_number}: {bad.mistake.message}" }
 }
 
 // The file's name without its folder or extension.

@@ -26,8 +26,8 @@ type Indent = Int where 0 <= it <= 3
 data Line { indent: Indent, marks: Marks }
 type Lines = List<Line> where it.size <= 2
 data Sketch { above: Lines, dot_indent: Indent }
-type Sheet = List<Sketch> where 1 <= it.size <= 2
-type Sheets = List<Sheet> where 1 <= it.size <= 4
+type Page = List<Sketch> where 1 <= it.size <= 2
+type Pages = List<Page> where 1 <= it.size <= 4
 
 // A dot on the last line keeps the pose from being blank.
 fn Sketch.lines(self) -> List<Line> { copy @above + [Line { indent: @dot_indent, marks: :dot }] }
@@ -40,9 +40,9 @@ fn Sketch.typed(self, shift: Int) -> List<Text> {
 }
 
 // The poses of the character that this file belongs to.
-fn sketches_with(sheet: Sheet, sheets: [Sheet]) -> List<Sketch> {
-  if sheet.size > 1 { return copy sheet }
-  sheets.filter(other => other.size == 1).map(other => other[0])
+fn sketches_with(page: Page, pages: [Page]) -> List<Sketch> {
+  if page.size > 1 { return copy page }
+  pages.filter(other => other.size == 1).map(other => other[0])
 }
 
 fn margin_of(sketches: [Sketch]) -> Int {
@@ -51,11 +51,11 @@ fn margin_of(sketches: [Sketch]) -> Int {
 }
 
 // The first line that ends over 12 columns from its character's margin, as the message names it.
-fn first_too_wide(sheets: [Sheet]) -> Text? {
-  for file, sheet in sheets {
-    margin = margin_of(sketches_with(sheet, sheets))
+fn first_too_wide(pages: [Page]) -> Text? {
+  for file, page in pages {
+    margin = margin_of(sketches_with(page, pages))
     var line_number = 0
-    for sketch in sheet {
+    for sketch in page {
       for line in sketch.lines() {
         line_number += 1
         if line.indent + line.marks.columns - margin > 12 {
@@ -71,20 +71,20 @@ fn first_too_wide(sheets: [Sheet]) -> Text? {
 }
 
 test "wherever on the page they're drawn, files give the same poses or the same complaint" (
-  sheets: Sheets,
+  pages: Pages,
 ) {
   shift = each(0, 9, 40, 1000)
-  texts = sheets.map(sheet => sheet.map(sketch => sketch.typed(shift).join("\n")).join("\nnext\n"))
+  texts = pages.map(page => page.map(sketch => sketch.typed(shift).join("\n")).join("\nnext\n"))
   loaded = load_texts(texts) catch e {
-    place = first_too_wide(sheets) else "no line"
+    place = first_too_wide(pages) else "no line"
     expect "{e.message}" == "{place}: this line is too wide. A pose can be 12 columns across"
     return
   }
 
-  expect first_too_wide(sheets) is none
+  expect first_too_wide(pages) is none
   for character in loaded {
     file = character.name.to_int() else panic("the files are numbered")
-    sketches = sketches_with(sheets[file], sheets)
+    sketches = sketches_with(pages[file], pages)
     expect character.poses.map(pose => pose.join("\n"))
       == sketches.map(sketch => sketch.typed(-margin_of(sketches)).join("\n"))
   }
