@@ -2,7 +2,8 @@
 import sockets { FakeSignals }
 import system { FakeDisk, FakeEnv, FakeLog, FakeStdin, FakeStdout }
 import unix { FakeTerminal }
-import extra/tui
+import extra/tui { Color, Frame, Style }
+import ./screens
 
 with Env = FakeEnv.new(),
   Fs, Disk = FakeDisk.new(),
@@ -63,11 +64,13 @@ test "files with one drawing each are the poses of one character" {
 }
 
 // What was on the terminal when the program gave it back.
-fn last_screen() -> Text {
-  var pane = tui.Pane.new(80, 24, 0)
+fn last_frame() -> Frame {
+  var pane = tui.Pane.new(Terminal.columns, Terminal.rows, 0)
   _ = pane.push(Stdout.out.cut_bytes("\x1b[?1049l").0)
-  pane.frame(0).text()
+  pane.frame(0)
 }
+
+fn last_screen() -> Text { last_frame().text() }
 
 test "single drawings play in the order that they were listed, lined up as they were drawn" {
   run_as_written()
@@ -210,4 +213,81 @@ test "a missing file is reported" {
   Env.arguments.push("cat.txt")
   expect main() == 1
   expect Log.lines == [`strobe: can't read "cat.txt": no such file or folder`]
+}
+
+table Kind | variables: List<(Text, Text)> {
+  colorful | [("TERM", "xterm-256color")]
+  sixteen  | [("TERM", "xterm")]
+  no_color | [("TERM", "xterm-256color"), ("NO_COLOR", "1")]
+  dumb     | [("TERM", "dumb")]
+}
+
+// Runs the program afresh on that kind of terminal, pauses it and presses the keys.
+fn screen_on(kind: Kind, keys: Str) -> Frame {
+  (Env.vars, Stdout.out) = (Map.of_pairs(kind.variables), [])
+  Stdin.after(10ms, " {keys}")
+  Stdin.after(1s, "q")
+  expect main() == 0
+  last_frame()
+}
+
+fn table_cells(screen: Frame) -> List<screens.Cell> {
+  screens.cells(screens.part_of(screen, 1, screens.table_size))
+}
+
+test "without colors, one walker looks watched and the two behind it look predicted" {
+  run_as_written()
+  screen = screen_on(:no_color, "++++++")
+  expect screen.text().contains("Direction: ambiguous")
+
+  cards = screens.cells(screen).filter(cell => cell.column >= 48 and cell.row == 6)
+  [watched, next, other_next] = cards.map(cell => cell.look) else panic("there are three heads")
+  expect next == other_next and watched != next and watched != Style {} and next != Style {}
+
+  // A frog's wide eyes are the only other O's.
+  circles = table_cells(screen).filter(cell => cell.glyph == 'O')
+  heads = circles.filter(cell => {
+    not circles.any(other => other.row == cell.row and (other.column - cell.column).abs() == 1)
+  })
+
+  from_left = heads.filter(head => head.look != Style {}).sorted_by(head => head.column)
+  expect from_left.map(head => (head.column, head.row, head.look))
+    == [(13, 2, next), (19, 1, next), (26, 1, watched)]
+  expect heads.count(head => head.look == Style {}) == 15
+}
+
+test "without colors, the mark can be seen on the rim, and goes round with the table" {
+  run_as_written()
+  flashes = each(0..12)
+  rim = table_cells(screen_on(:no_color, "++++++" + "n".repeat(flashes)))
+    .filter(cell => Int(cell.glyph) > 127)
+  mark = rim.filter(cell => cell.glyph is not '█' | '▀' | '▄')
+  screens.expect_mark_cells(mark, F64(flashes) / 12.0)
+}
+
+test "without colors, the help says what to look for, and fits the smallest window" {
+  run_as_written()
+  (Terminal.columns, Terminal.rows) = (74, 20)
+  help = screen_on(:no_color, "?").text()
+  expect ["highlighted", "underlined", "▒"].all(word => help.contains(word))
+  expect help.contains("Press Esc to go back.") and not help.contains("…")
+}
+
+// Yellow, blue and cyan, and their bright forms.
+const yellows_and_blues: List<Color> = [
+  :yellow,
+  :blue,
+  :cyan,
+  :numbered(3),
+  :numbered(4),
+  :numbered(6),
+  :numbered(11),
+  :numbered(12),
+  :numbered(14),
+]
+
+test "with 16 colors, the sparks aren't blue" {
+  run_as_written()
+  sparks = table_cells(screen_on(:sixteen, "")).filter(cell => cell.glyph is '+' | 'x' | '*')
+  expect sparks.size == 6 and sparks.filter(cell => yellows_and_blues.has(cell.color)) == []
 }

@@ -125,12 +125,6 @@ fn Model.press(edit self, key: Key, app: App) {
   @ms_to_flash = @ms_to_flash.map(ms => min(ms, @flash_ms))
 }
 
-fn part_of(screen: Frame, first_column: Int, size: (Int, Int)) -> Frame {
-  var piece = Frame.new(size)
-  for row, runs in screen.runs() { piece.put_row(-first_column, row, runs) }
-  piece
-}
-
 fn Model.expect_table(self, screen: Frame) {
   var figures = List<screens.Expected>()
   for ring_index, ring in @rings {
@@ -151,7 +145,7 @@ fn Model.expect_table(self, screen: Frame) {
     }
   }
 
-  table = part_of(screen, 1, screens.table_size)
+  table = screens.part_of(screen, 1, screens.table_size)
   screens.expect_figures(table, figures)
   screens.expect_mark(table, F64(@angle) / F64(whole_turn))
 }
@@ -168,7 +162,7 @@ fn Model.motion(self, ring: ModelRing) -> Text {
 }
 
 fn Model.expect_strip(self, screen: Frame) {
-  strip = part_of(screen, 48, (31, 22)).text()
+  strip = screens.part_of(screen, 48, (31, 22)).text()
   lines = strip.lines().map(line => line.words().list().join(" "))
   for index, ring in @rings {
     pointer = if index == @selected { "▸" } else { "" }

@@ -1,10 +1,10 @@
 // Reads a drawn frame back, as a child would see it, for the other tests.
 import math { tau }
-import extra/tui { Color, Frame }
+import extra/tui { Color, Frame, Style }
 import ./paints
 
-// Something other than a space that's on the screen.
-pub data Cell { column: Int, row: Int, glyph: Char, color: Color, background: Color }
+// Something other than a space that's on the screen. Its look is its style without the colors.
+pub data Cell { column: Int, row: Int, glyph: Char, color: Color, background: Color, look: Style }
 
 pub fn cells(frame: Frame) -> List<Cell> {
   var found = List<Cell>()
@@ -13,13 +13,20 @@ pub fn cells(frame: Frame) -> List<Cell> {
     for run in runs {
       for glyph in run.text.chars {
         (color, background) = (run.style.color, run.style.background)
-        if glyph != ' ' { found.push(Cell { column, row, glyph, color, background }) }
+        look = Style { ..run.style, color: :usual, background: :usual }
+        if glyph != ' ' { found.push(Cell { column, row, glyph, color, background, look }) }
         column += tui.display_width("{glyph}")
       }
     }
   }
 
   found
+}
+
+pub fn part_of(screen: Frame, first_column: Int, size: (Int, Int)) -> Frame {
+  var piece = Frame.new(size)
+  for row, runs in screen.runs() { piece.put_row(-first_column, row, runs) }
+  piece
 }
 
 // Everything on the table's top, which leaves out the rim and the side strip.
@@ -84,9 +91,12 @@ pub fn expect_figures(frame: Frame, figures: [Expected]) {
 
 // There's one red mark on the rim, about two rows long, so many turns clockwise from the top.
 pub fn expect_mark(frame: Frame, turns: F64) {
-  red = cells(frame).filter(cell => cell.color == paints.rim_mark)
-  expect not red.is_empty()
-  for cell in red {
+  expect_mark_cells(cells(frame).filter(cell => cell.color == paints.rim_mark), turns)
+}
+
+pub fn expect_mark_cells(mark: [Cell], turns: F64) {
+  expect not mark.is_empty()
+  for cell in mark {
     (columns, rows) = cell.offset_from(rim_radius, turns)
     expect (columns / columns_per_row).hypot(rows) < 1.3
   }
