@@ -3,6 +3,7 @@ import sockets { FakeSignals }
 import system { FakeDisk, FakeEnv, FakeLog, FakeStdin, FakeStdout }
 import unix { FakeTerminal }
 import extra/tui { Color, Frame, Style }
+import ./paints
 import ./screens
 
 with Env = FakeEnv.new(),
@@ -290,4 +291,53 @@ test "with 16 colors, the sparks aren't blue" {
   run_as_written()
   sparks = table_cells(screen_on(:sixteen, "")).filter(cell => cell.glyph is '+' | 'x' | '*')
   expect sparks.size == 6 and sparks.filter(cell => yellows_and_blues.has(cell.color)) == []
+}
+
+table Press | keys: Str {
+  flash     | "n"
+  next_ring | "\t"
+  more      | "+++"
+  fewer     | "--"
+  swap      | "c"
+  longer    | "\x1b[5~"
+}
+
+type Presses = List<Press> where it.size <= 8
+
+// How the cells look on a poorer terminal that have one of these colors on a colorful one.
+fn appearances(pairs: [(screens.Cell, screens.Cell)], colors: [Color]) -> Set<(Color, Style)> {
+  Set.of(pairs.filter(pair => colors.has(pair.0.color)).map(pair => (pair.1.color, pair.1.look)))
+}
+
+test "what colors tell apart can be told apart with few or none, and no drawing changes" (
+  presses: Presses,
+) {
+  run_as_written()
+  keys = presses.map(press => press.keys).join("")
+  kind = each(Kind.sixteen, :no_color, :dumb)
+  colorful = screens.cells(screen_on(:colorful, keys))
+  poorer = screens.cells(screen_on(kind, keys))
+  expect poorer.map(cell => (cell.column, cell.row))
+    == colorful.map(cell => (cell.column, cell.row))
+
+  pairs = List.filled_by(poorer.size, i => (colorful[i], poorer[i]))
+  rim_colors = [paints.rim, paints.rim_mark]
+  expect pairs.all(pair => pair.0.glyph == pair.1.glyph or rim_colors.has(pair.0.color))
+
+  // Each look is the same on the table and in the strip, and no other figure has it.
+  watched = appearances(pairs, [paints.watched.color])
+  next = appearances(pairs, [paints.next.color])
+  on_table = pairs.filter(pair => pair.0.column < 48 and pair.0.row < 22)
+  clay = appearances(on_table, List.filled_by(3, i => paints.clay(i).color))
+  expect watched.size == 1 and next.size == 1 and watched != next
+  expect not clay.has_any(watched) and not clay.has_any(next)
+  expect not clay.any(((color, _)) => yellows_and_blues.has(color))
+
+  // Every cell of the mark differs from what the rest of the rim is made of.
+  rim = appearances(pairs, [paints.rim])
+  expect pairs.any(pair => pair.0.color == paints.rim_mark)
+  for (original, cell) in pairs {
+    if original.color != paints.rim_mark { continue }
+    expect cell.glyph is not '█' | '▀' | '▄' or not rim.has((cell.color, cell.look))
+  }
 }
