@@ -3,7 +3,6 @@
 ## Open questions
 - "Character drawings" is read as drawings made of keyboard characters, in text files. Pictures such as PNGs aren't read.
 - The spec doesn't say which figure the eye follows. Here it's the one that lands nearest, around its own ring, to where the watched figure just was. How alike two poses look plays no part.
-- Does the toy have to work with few colors? With NO_COLOR, the red mark and the blue figure on the table can't be told from the rest. With 16 colors, the inner ring is a shade of blue too.
 
 ## Rules that must always hold
 1. A figure never changes its pose, and never leaves its place on the table.
@@ -27,6 +26,8 @@
 - A flash that comes late is still one step, so a slow terminal slows the toy and never skips a view.
 - The first three loaded characters get a ring each, and the outer ring starts matched. `c` reaches the rest, and the built-in ones.
 - The yellow figure is drawn over every other, of any ring, and a blue one over all but the yellow one. Among the rest, and between the two blue ones of a tie, the one that's lower on the screen covers. A figure that's both watched and predicted is yellow.
+- Without colors, the watched figure is bold and highlighted (reversed), a predicted one is bold and underlined, and the mark on the rim is drawn with ▒. The strip and the help use the same looks. A drawing's spaces take neither look, and its block characters, such as █, aren't reversed.
+- With 16 colors, no ring's clay is yellow or any shade of blue.
 - A left margin that all of a character's poses share is cut off, even if they come from several files, and the 12 columns are counted after that. A margin is made of ordinary spaces, so a no-break or wide space is part of the drawing.
 - Of the lines that are still too wide, the first is named, in the order that the files were listed. Any other kind of mistake is named before those.
 - A line that only says `next` always divides poses, whatever its case and the spaces around it, so a drawing can't have such a line. One at the very end of a file is ignored.

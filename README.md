@@ -9,6 +9,9 @@ The side strip shows the pose that your eye is on (yellow) and the one that it w
 (blue), and says why. If two figures land equally near, it shows both, and calls the direction
 ambiguous.
 
+Without colors, as when NO_COLOR is set, the figure that your eye is on is highlighted, the next one
+is underlined, and the red mark on the rim is drawn with ▒.
+
 ## Running it
 It needs a window of about 80 by 24, and large drawings look better in a larger one.
 

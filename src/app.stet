@@ -1,6 +1,7 @@
 // The state of the toy, and what a child can do to it.
 import ./drawings { Character }
 import ./eye
+import ./paints { Looks }
 import ./rings { Ring }
 import ./strobe { Strobe }
 import ./turns { FigureCount }
@@ -11,6 +12,7 @@ pub type App {
   pub readonly selected: Size = 0,  // the ring that the keys change
   pub readonly is_paused: Bool = false,
   pub is_showing_help: Bool = false,
+  pub looks: Looks = :colored,
   cast: List<Character>,                // the loaded characters, and then the built-in ones
   cast_indexes: [Size; 3] = [0, 1, 2],  // which of them each ring has, or had last
 }

@@ -1,10 +1,17 @@
 // The help page: how the trick works, things to try, and every key.
 import extra/term_ui as ui
-import ./paints
+import ./paints { Looks }
 
-const how_it_works = "The clay figures never move a muscle. The table spins in the dark, and you "
-  + "only see it at each flash. Your eye loses the figure it was on (yellow) and takes the one that "
-  + "lands nearest (blue) instead. Only the red mark on the rim has no twin to be mixed up with."
+fn how_it_works(looks: Looks) -> Text {
+  (watched, next, mark) = match looks {
+    :colored => ("yellow", "blue", "red")
+    :colorless => ("highlighted", "underlined", paints.colorless_mark)
+  }
+
+  "The clay figures never move a muscle. The table spins in the dark, and you only see it at each "
+    + "flash. Your eye loses the figure it was on ({watched}) and takes the one that lands nearest "
+    + "({next}) instead. Only the {mark} mark on the rim has no twin to be mixed up with."
+}
 
 const things_to_try = "Press m, and then ↑ or ↓ once. Or press m, and take one figure away. Or "
   + "press m, and halve the number of figures. A ring hiccups if it can't share out its poses evenly."
@@ -18,10 +25,10 @@ const keys = [
   ("n", "just one flash", "q", "quit"),
 ]
 
-pub fn show() {
+pub fn show(looks: Looks) {
   ui.label("")
   ui.label("Clay Figures Under a Strobe: how it works", style: paints.key)
-  ui.text(how_it_works)
+  ui.text(how_it_works(looks))
   ui.label("")
   ui.label("Things to try", style: paints.key)
   ui.text(things_to_try)

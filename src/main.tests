@@ -251,9 +251,10 @@ test "without colors, one walker looks watched and the two behind it look predic
     not circles.any(other => other.row == cell.row and (other.column - cell.column).abs() == 1)
   })
 
+  // The watched one is at the top, and the two behind it are 20 and 40 degrees to its left.
   from_left = heads.filter(head => head.look != Style {}).sorted_by(head => head.column)
   expect from_left.map(head => (head.column, head.row, head.look))
-    == [(13, 2, next), (19, 1, next), (26, 1, watched)]
+    == [(11, 3, next), (16, 2, next), (23, 1, watched)]
   expect heads.count(head => head.look == Style {}) == 15
 }
 

@@ -1,9 +1,10 @@
 // Draws the turntable from above. This is the only place where an angle is rounded, and nothing
 // that's rounded here is kept, so the same angle is always the same cell.
 import math { tau }
+import unicode
 import extra/tui { Color, Frame, Style }
 import ./drawings { Extent, Pose }
-import ./paints
+import ./paints { Looks }
 import ./rings { Figure }
 import ./turns { Angle }
 import ./turntable { Layout, Turntable }
@@ -28,15 +29,19 @@ table Role | layer: Int {
   watched  | 2
 }
 
-pub fn draw(edit frame: Frame, turntable: Turntable, selected: Size) {
+pub fn draw(edit frame: Frame, turntable: Turntable, selected: Size, looks: Looks) {
   // The red mark is at the table's real angle.
   claim before Disc.color_at(_, _, _, angle) { angle == turntable.angle }
 
   disc = fit_disc(frame, turntable.layout)
-  draw_disc(edit frame, disc, turntable.angle)
+  draw_disc(edit frame, disc, turntable.angle, looks)
   for stand in layered(stands(disc, turntable), turntable, selected) {
     ring = turntable.rings[stand.ring_index]
-    style = Style { ..figure_style(turntable, stand, selected), background: paints.table_top }
+    style = Style {
+      ..figure_style(turntable, stand, selected, looks),
+      background: paints.table_top,
+    }
+
     draw_pose(
       edit frame,
       stand.column,
@@ -51,8 +56,19 @@ pub fn draw(edit frame: Frame, turntable: Turntable, selected: Size) {
 pub fn draw_pose(edit frame: Frame, column: Int, row: Int, pose: Pose, style: Style) {
   for below, line in pose {
     indent = drawings.indent(line)
-    frame.put(column + indent, row + below, line[indent..], style)
+    var across = column + indent
+    for glyph in unicode.graphemes(line[indent..]) {
+      frame.put(across, row + below, glyph, style_for(glyph, style))
+      across += tui.display_width(glyph)
+    }
   }
+}
+
+// A look mustn't change a drawing. An underlined space would read as _, and a reversed block as its
+// opposite, which for a full one is nothing at all.
+fn style_for(glyph: Str, style: Style) -> Style {
+  if glyph == " " { return Style { ..style, underline: false, reverse: false } }
+  if glyph.chars.any(char => char is '▀'..='▟') { Style { ..style, reverse: false } } else { style }
 }
 
 // The distance from the middle of a figure to its corners.
@@ -77,14 +93,16 @@ fn Disc.ring_radius(self, layout: Layout, ring_index: Size, figure: Extent) -> F
 fn radians(angle: Angle) -> F64 { F64(angle) / F64(turns.whole_turn) * tau }
 
 // Each cell is two pixels, one above the other.
-fn draw_disc(edit frame: Frame, disc: Disc, angle: Angle) {
+fn draw_disc(edit frame: Frame, disc: Disc, angle: Angle, looks: Looks) {
   for row in 0..frame.rows {
     for column in 0..frame.columns {
       upper = disc.color_at(F64(column) + 0.5, F64(row) + 0.25, angle)
       lower = disc.color_at(F64(column) + 0.5, F64(row) + 0.75, angle)
+      is_mark = upper == paints.rim_mark or lower == paints.rim_mark
 
       // The rim is always the glyph and not the background, so that it shows without colors too.
       (glyph, color, background) = match (is_rim(upper), is_rim(lower)) {
+        _ if is_mark and looks is :colorless => (paints.colorless_mark, upper, lower)
         (false, false) => (" ", upper, upper)
         (true, true) => ("█", upper, upper)
         (true, false) => ("▀", upper, lower)
@@ -178,10 +196,10 @@ fn role_of(turntable: Turntable, stand: Stand, selected: Size) -> Role {
   if ring.next(turntable.strobe.step()).has(stand.figure) { :next } else { :other }
 }
 
-fn figure_style(turntable: Turntable, stand: Stand, selected: Size) -> Style {
+fn figure_style(turntable: Turntable, stand: Stand, selected: Size, looks: Looks) -> Style {
   match role_of(turntable, stand, selected) {
-    :watched => paints.watched
-    :next => paints.next
+    :watched => looks.watched
+    :next => looks.next
     :other => paints.clay(stand.ring_index)
   }
 }

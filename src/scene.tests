@@ -10,7 +10,7 @@ fn table_of(drawing: Str, count: FigureCount, dials: Strobe) -> Turntable {
 
 fn frame_of(turntable: Turntable, size: (Int, Int) = (47, 22)) -> Frame {
   var frame = Frame.new(size)
-  draw(edit frame, turntable, 0)
+  draw(edit frame, turntable, 0, :colored)
   frame
 }
 
@@ -74,6 +74,7 @@ test "the watched figure and the next ones have their own colors" {
     edit frame,
     table_of("A\nnext\nB\nnext\nC\nnext\nD", 4, Strobe { turn_tenths: 8, flash_ms: 300 }),
     0,
+    :colored,
   )
   runs = frame.runs().flat_map(row => copy row)
   expect runs.filter(run => run.style.color == paints.watched.color).map(run => run.text) == ["A"]
@@ -190,7 +191,7 @@ test "every ring turns with the table, and each figure keeps its place and pose"
     }
 
     var frame = Frame.new(screens.table_size)
-    draw(edit frame, turntable, selected)
+    draw(edit frame, turntable, selected, :colored)
     screens.expect_figures(frame, figures)
     turntable.flash()
   }
@@ -223,7 +224,7 @@ test "in a crowded ring, the lower figure covers the one behind it" {
   drawing = ["A", "B", "C", "D"].map(letter => "{letter.repeat(12)}\n".repeat(6)).join("next\n")
   rings = [table_of(drawing, 4, Strobe {}).rings[0], dotted_ring("o", 1)]
   var frame = Frame.new((32, 18))
-  draw(edit frame, Turntable.new(Strobe {}, rings), 1)  // The eye is on the other ring.
+  draw(edit frame, Turntable.new(Strobe {}, rings), 1, :colored)  // The eye is on the other ring.
   view = frame.text()
   expect view.count("C") == 72 and view.count("A") < view.count("B") < 72
 }
@@ -251,7 +252,7 @@ fn expect_right_overlaps(blocks: [BlockRing; 3], dials: Strobe, selected: RingIn
   for _ in 0..3 {
     turntable.flash()
     var frame = Frame.new(size)
-    draw(edit frame, turntable, selected)
+    draw(edit frame, turntable, selected, :colored)
 
     chosen = turntable.rings[selected]
     placed = stands(fit_disc(frame, turntable.layout), turntable)
@@ -296,6 +297,20 @@ test "what's behind a figure shows beside each line, but not through it" {
   for row in 0..2 { frame.put(0, row, ".....", paints.plain) }
   draw_pose(edit frame, 1, 0, [" O", "/ \\"], paints.plain)
   expect frame.text().lines() == ["..O..", "./ \\."]
+}
+
+test "without colors, a look neither fills in a drawing's spaces nor blanks its blocks" {
+  style = each(Looks.colorless.watched, Looks.colorless.next)
+  var frame = Frame.new((5, 1))
+  draw_pose(edit frame, 0, 0, ["/ \\█▀"], style)
+  expect frame.text() == "/ \\█▀"
+  for run in frame.runs()[0] {
+    if run.text.contains("/") or run.text.contains("\\") { expect run.style == style }
+    if run.text.contains(" ") { expect not run.style.underline and not run.style.reverse }
+    if run.text.contains("█") or run.text.contains("▀") {
+      expect run.style.bold and not run.style.reverse
+    }
+  }
 }
 
 test "an inner ring's figure is centered on its spot, whatever its size" {

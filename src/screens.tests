@@ -14,7 +14,10 @@ pub fn cells(frame: Frame) -> List<Cell> {
       for glyph in run.text.chars {
         (color, background) = (run.style.color, run.style.background)
         look = Style { ..run.style, color: :usual, background: :usual }
-        if glyph != ' ' { found.push(Cell { column, row, glyph, color, background, look }) }
+        if glyph != ' ' {
+          found.push(Cell { column, row, glyph, color, background, look })
+        }
+
         column += tui.display_width("{glyph}")
       }
     }

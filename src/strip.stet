@@ -2,7 +2,7 @@
 import extra/term_ui as ui
 import extra/tui { Frame, Style }
 import ./eye { Landing }
-import ./paints
+import ./paints { Looks }
 import ./rings { Figure, Ring }
 import ./scene
 import ./turns { Travel }
@@ -25,7 +25,7 @@ const other_rows = 11
 // There's room for three poses of any character, so that the strip never pushes the table aside.
 fn columns_for(layout: Layout) -> Size { max(min_columns, 3 * (layout.largest.columns + 1)) }
 
-pub fn show(turntable: Turntable, selected: Size) {
+pub fn show(turntable: Turntable, selected: Size, looks: Looks) {
   // **The right prediction.** A pose that's shown as next is the chosen ring's, and belongs to a
   // figure that's predicted for the step that the dials now give.
   claim before draw_card(_, slot, _, shown, figure, _) {
@@ -55,12 +55,15 @@ pub fn show(turntable: Turntable, selected: Size) {
     ui.label(words.headline(ring, step), style: paints.key)
     ui.canvas(
       height: :fixed(ring.character.rows + 1),
-      (edit frame) => draw_poses(edit frame, ring, step),
+      (edit frame) => draw_poses(edit frame, ring, step, looks),
     )
     ui.label(words.poses_sentence(ring, step), style: paints.faint)
     if spare_rows >= 0 { ui.label("") }
     if spare_rows >= ruler_rows {
-      ui.canvas(height: :fixed(ruler_rows), (edit frame) => draw_ruler(edit frame, ring, step))
+      ui.canvas(
+        height: :fixed(ruler_rows),
+        (edit frame) => draw_ruler(edit frame, ring, step, looks),
+      )
     }
 
     ui.text(words.explanation(ring, step))
@@ -77,13 +80,13 @@ fn ring_line(ring: Ring, index: Size, is_selected: Bool, step: Travel) {
   })
 }
 
-fn draw_poses(edit frame: Frame, ring: Ring, step: Travel) {
-  draw_card(edit frame, 0, "now", ring, ring.watched, paints.watched)
+fn draw_poses(edit frame: Frame, ring: Ring, step: Travel, looks: Looks) {
+  draw_card(edit frame, 0, "now", ring, ring.watched, looks.watched)
   match ring.next(step) {
-    :one(figure) => draw_card(edit frame, 1, "next", ring, figure, paints.next)
+    :one(figure) => draw_card(edit frame, 1, "next", ring, figure, looks.next)
     :either(clockwise, counterclockwise) => {
-      draw_card(edit frame, 1, "next", ring, counterclockwise, paints.next)
-      draw_card(edit frame, 2, "or", ring, clockwise, paints.next)
+      draw_card(edit frame, 1, "next", ring, counterclockwise, looks.next)
+      draw_card(edit frame, 2, "or", ring, clockwise, looks.next)
     }
   }
 }
@@ -99,14 +102,14 @@ fn draw_card(edit frame: Frame, slot: Size, title: Str, ring: Ring, figure: Figu
 }
 
 // Shows the pose numbers around the eye at this flash and the next, and the jump between them.
-fn draw_ruler(edit frame: Frame, ring: Ring, step: Travel) {
+fn draw_ruler(edit frame: Frame, ring: Ring, step: Travel, looks: Looks) {
   landings: List<Landing> = match eye.predict(step, ring.count) {
     :follows(nearest) => [nearest]
     :ambiguous(clockwise, counterclockwise) => [clockwise, counterclockwise]
   }
 
   jump = jump_columns(landings[0].offset, turns.gap(ring.count))
-  draw_ruler_line(edit frame, 0, "now", ring, 0, 0, [0], paints.watched)
+  draw_ruler_line(edit frame, 0, "now", ring, 0, 0, [0], looks.watched)
   draw_ruler_line(
     edit frame,
     2,
@@ -115,7 +118,7 @@ fn draw_ruler(edit frame: Frame, ring: Ring, step: Travel) {
     landings[0].places,
     jump,
     landings.map(it => it.places),
-    paints.next,
+    looks.next,
   )
 
   frame.put(0, 1, "eye", paints.faint)

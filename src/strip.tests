@@ -16,7 +16,9 @@ fn lines_of(turntable: Turntable, selected: Size = 0) -> List<Text> {
 
 fn frame_of(turntable: Turntable, selected: Size, rows: Int = 22) -> Frame {
   var session = ui.Session.new((40, rows))
-  session.render((edit provider) => with ui.View = edit provider { show(turntable, selected) })
+  session.render((edit provider) => with ui.View = edit provider {
+    show(turntable, selected, :colored)
+  })
 }
 
 test "a matched ring has one next pose, right below the watched one" {

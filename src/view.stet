@@ -31,7 +31,7 @@ pub fn show(edit app: App) {
     if columns < min_columns or rows < min_rows {
       ui.text("Please make the window bigger, to 80 by 24 or more. Press q to quit.")
     } else if app.is_showing_help {
-      ui.column(width: :at_most(76), padding: (2, 0), () => help.show())
+      ui.column(width: :at_most(76), padding: (2, 0), () => help.show(app.looks))
     } else {
       show_toy(app, columns)
     }
@@ -48,8 +48,8 @@ pub fn show(edit app: App) {
 
 fn show_toy(app: App, columns: Size) {
   ui.row(height: :fill, gap: 1, padding: (1, 0), () => {
-    ui.canvas((edit frame) => scene.draw(edit frame, app.turntable, app.selected))
-    strip.show(app.turntable, app.selected)
+    ui.canvas((edit frame) => scene.draw(edit frame, app.turntable, app.selected, app.looks))
+    strip.show(app.turntable, app.selected, app.looks)
   })
 
   dials_line(app, columns)
