@@ -13,6 +13,7 @@
 6. My drawing is shown as I drew it, or else I'm told what's wrong with it and where.
 7. The figure that I'm watching is never covered by another.
 8. A drawing that fits 12 by 6 is never refused for how far from the left I drew it.
+9. Only a line that says `next` divides my poses.
 
 ## Other rules
 - Forward means the way that the table really spins, so reversing the spin doesn't swap the words.

@@ -35,7 +35,12 @@ pub fn decode(content: [u8]) -> Str {
   content.utf8() else panic("it has no invalid bytes")
 }
 
-fn is_divider(line: Str) -> Bool { unicode.trim(line).equals_no_case_ascii("next") }
+fn is_divider(line: Str) -> Bool {
+  // **Only next.** The claims below rest on this, and would let any other line be dropped too.
+  claim result == (unicode.trim(line).bytes is ['n' | 'N', 'e' | 'E', 'x' | 'X', 't' | 'T'])
+
+  unicode.trim(line).equals_no_case_ascii("next")
+}
 
 // Each line is in its own row, and only blank space to the right and below is left out.
 spec fn is_as_drawn(pose: [Text], lines: [Str]) -> Bool {

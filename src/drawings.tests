@@ -19,6 +19,34 @@ test "a no-break or wide space beside next doesn't join two poses" {
   expect read_poses("a\nnext\u{a0}\nb\n\u{3000}next\nc") == [["a"], ["b"], ["c"]]
 }
 
+test "a line of dashes is the ground, and next with other words is a sign" {
+  expect read_poses(" o\n---\nnext day\nnext\n O\n===\n")
+    == [[" o", "---", "next day"], [" O", "==="]]
+}
+
+fn expect_drawn(line: Str) {
+  expect read_poses("o\n{line}\no") == [["o", line.trim_end(), "o"]]
+}
+
+test "no row of one key divides poses, and nor does next with any other mark" {
+  for byte in u8('!')..=u8('~') {
+    mark = "{Char(byte)}"
+    for length in 1..=12 { expect_drawn(mark.repeat(length)) }
+    for line in [
+      "next{mark}",
+      "next {mark}",
+      "{mark}next",
+      "{mark} next",
+      "{mark}next{mark}",
+      "ne{mark}xt",
+    ] {
+      expect_drawn(line)
+    }
+  }
+
+  for line in ["", " ", "nex", "ext", "n e x t", "next next", "- - -", "───"] { expect_drawn(line) }
+}
+
 test "the largest character is accepted" {
   pose = "############\n".repeat(6)
   character = Character.new("wall", read_poses("{pose}next\n".repeat(24)))
