@@ -1,9 +1,5 @@
 # Notes
 
-## Open questions
-- "Character drawings" is read as drawings made of keyboard characters, in text files. Pictures such as PNGs aren't read.
-- The spec doesn't say which figure the eye follows. Here it's the one that lands nearest, around its own ring, to where the watched figure just was. How alike two poses look plays no part.
-
 ## Rules that must always hold
 1. A figure never changes its pose, and never leaves its place on the table.
 2. The table only moves at a flash, and then by exactly the flash interval over the time for one turn. Between flashes the view holds still.
@@ -16,6 +12,8 @@
 9. Only a line that says `next` divides my poses.
 
 ## Other rules
+- Drawings are text, in text files. Pictures such as PNGs aren't read.
+- The eye follows the figure that lands nearest, around its own ring, to where the watched figure just was, whatever its pose.
 - Forward means the way that the table really spins, so reversing the spin doesn't swap the words.
 - At a tie the yellow marker goes each way in turn, so that it doesn't suggest a direction.
 - A lone figure that lands half a turn away is ambiguous too.
@@ -32,5 +30,6 @@
 - A left margin that all of a character's poses share is cut off, even if they come from several files, and the 12 columns are counted after that. A margin is made of ordinary spaces, so a no-break or wide space is part of the drawing.
 - Of the lines that are still too wide, the first is named, in the order that the files were listed. Any other kind of mistake is named before those.
 - A line that only says `next` always divides poses, whatever its case and the spaces around it, so a drawing can't have such a line. One at the very end of a file is ignored.
-- A file is refused if it has a blank pose, a tab or a hidden character inside a line, an accent that the screen has no cell for, bytes that aren't UTF-8, a pose that's too large or too many poses, with the line's number. One that's over 1 MiB is refused too. The toy then exits with 1, and doesn't start.
+- Emoji are accepted, though terminals differ on them.
+- A file is refused if it has a blank pose, a tab or a hidden character inside a line, an accent that the screen has no cell for, bytes that aren't UTF-8, a pose that's too large or too many poses, with the line's number. One that's over 1 MiB, counting its margins, is refused too. The toy then exits with 1, and doesn't start.
 - A window under 74 by 20 shows a request for more room, in place of the help too. In any larger one, only a character's name is ever cut short. If the strip is short of rows, it drops its diagram, and then its dividing rows.

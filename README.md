@@ -52,6 +52,11 @@ lines above a pose count, which is how a figure hops.
 Each file with several poses is one character. If you'd rather keep one drawing in each file, list
 those files in order, and they become the poses of one character.
 
+There are two limits on what you can draw:
+- A line that only says `next`, even in capitals, always divides poses. So a sign can say `next day`
+  or `[NEXT]`, but not `NEXT` alone.
+- Emoji are accepted, but terminals differ on them. One may gain a gap, or lose its skin tone.
+
 ## What's proved
 For every spin, flash interval and number of figures:
 - A flash turns the table by exactly the flash interval over the time for one turn. Nothing else
