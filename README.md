@@ -10,7 +10,8 @@ The side strip shows the pose that your eye is on (yellow) and the one that it w
 ambiguous.
 
 Without colors, as when NO_COLOR is set, the figure that your eye is on is highlighted, the next one
-is underlined, and the red mark on the rim is drawn with ▒.
+is underlined, and the red mark on the rim is drawn with ▒. Those looks barely show on solid blocks
+such as █, so give such a character some other marks too.
 
 ## Running it
 It needs a window of about 80 by 24, and large drawings look better in a larger one.
@@ -65,7 +66,8 @@ For every spin, flash interval and number of figures:
   changes a figure's pose. Changing one ring's character or figures, or the number of rings, leaves
   the other rings with the same figures at the same angles.
 - The scene works from a list of every figure in every ring, each at its exact angle. The red mark
-  is worked out from the table's angle too.
+  is worked out from the table's angle too. In the order for drawing them, no other figure comes
+  after the watched one.
 - A ring is matched just when the dials give a whole number of gaps. Each flash then puts a figure
   exactly where each one stood before, and the eye stays on its spot, so it never drifts. The outer
   ring starts matched, and matching always works for the chosen ring.
@@ -75,22 +77,29 @@ For every spin, flash interval and number of figures:
 - The prediction is ambiguous just when the nearest two are equally near, which is when the dials
   leave half a gap over. The strip's headline is "Splits! Direction: ambiguous" then, and only then.
 
-If a drawing's text is accepted, each line between the dividers is kept in its own row of its own
-pose. All that's cut is blank space to the right and below, and one left margin for all the poses.
+A line divides poses just when it says `next`, whatever its case and the spaces around it. If a
+drawing's text is accepted, each line between the dividers is kept in its own row of its own pose.
+All that's cut is blank space to the right and below, and one left margin for all the poses. That
+margin is the least indent of any line that's drawn, and a character is only found too wide if a
+line is over 12 columns without it.
 
 ### Only tested
 The proofs stop at exact angles and lines of text. These are only tested:
 - The table's size, and how far each ring is from its middle.
 - Rounding angles to cells, and painting the figures, the red mark and the strip's cards and ruler.
+- That figures are painted in that order, and which of the unwatched ones covers which.
+- How things look with 16 colors or none.
 - The strip's other words, its fractions, and that all the words fit the window.
 - Which key does what, and that the timer gives one flash at each beat.
-- Reading and grouping files, spotting the dividers, which drawings are refused, and the line number
-  that's given.
+- Reading and grouping files, measuring a line's indent, which drawings are refused, and the file and
+  line that are named.
 
 src/play.tests presses generated keys, and compares the screen with a plain model after each step:
 every figure's cell, pose and color, the red mark, the strip's cards and the dials. It uses figures
 of one cell in a window of 80 by 24. For other sizes of drawing and window, src/windows.tests
-checks that changing one ring moves nothing else, and that no words are cut off.
+checks that changing one ring moves nothing else, and that no words are cut off. src/loading.tests
+loads generated drawings from anywhere on the page, and src/main.tests compares what terminals with
+256 colors, 16 and none are sent.
 test/run.stet plays the built program on a real terminal.
 
 ### Checked at run time
