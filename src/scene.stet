@@ -128,6 +128,12 @@ fn Disc.color_at(self, column: F64, row: F64, angle: Angle) -> Color {
   if from_mark < rim_mark_length / 2.0 { paints.rim_mark } else { paints.rim }
 }
 
+spec fn has_first(stands: [Stand], ring_index: Int, count: Int) -> Bool {
+  every figure in 0..count {
+    any stand in stands { stand.ring_index == ring_index and stand.figure == figure }
+  }
+}
+
 // The figures from back to front. The order depends on where they are and not on their numbers, so
 // the overlaps in a crowded, matched ring don't crawl around it.
 fn stands(disc: Disc, turntable: Turntable) -> List<Stand> {
@@ -148,8 +154,13 @@ fn stands(disc: Disc, turntable: Turntable) -> List<Stand> {
 
   var stands = List<Stand>()
   for ring_index, ring in turntable.rings {
+    invariant every i in 0..ring_index { has_first(stands, i, turntable.rings[i].count) }
+
     radius = disc.ring_radius(turntable.layout, ring_index, ring.character.extent())
     for figure in 0..ring.count {
+      invariant every i in 0..ring_index { has_first(stands, i, turntable.rings[i].count) }
+      invariant has_first(stands, ring_index, figure)
+
       position = ring.position(figure, turntable.angle)
       column = disc.column + radius * radians(position).sin() * columns_per_row
       row = disc.row - radius * radians(position).cos()
