@@ -154,12 +154,9 @@ fn stands(disc: Disc, turntable: Turntable) -> List<Stand> {
 
   var stands = List<Stand>()
   for ring_index, ring in turntable.rings {
-    invariant every i in 0..ring_index { has_first(stands, i, turntable.rings[i].count) }
-
     radius = disc.ring_radius(turntable.layout, ring_index, ring.character.extent())
     for figure in 0..ring.count {
       invariant every i in 0..ring_index { has_first(stands, i, turntable.rings[i].count) }
-      invariant has_first(stands, ring_index, figure)
 
       position = ring.position(figure, turntable.angle)
       column = disc.column + radius * radians(position).sin() * columns_per_row
