@@ -1,5 +1,10 @@
 # Notes
 
+## Open questions
+- Should Backspace do anything in column 1? It "moves left, if it can, and blanks that cell", so for now it stays and blanks the cell that it's on.
+- Should Ctrl-Z move the cursor back too? The ticket only says that it shows the pose, so for now the cursor stays where it is.
+- If I say yes to saving one character over another's file, should `q` ask about the other? For now it doesn't, since that one still is as it came or was last saved.
+
 ## Rules that must always hold
 1. A figure never changes its pose, and never leaves its place on the table.
 2. The table only moves at a flash, and then by exactly the flash interval over the time for one turn. Between flashes the view holds still.
@@ -10,6 +15,9 @@
 7. The figure that I'm watching is never covered by another.
 8. A drawing that fits 12 by 6 is never refused for how far from the left I drew it.
 9. Only a line that says `next` divides my poses.
+10. A character that I save loads back exactly as the table shows it.
+11. No file is replaced, and `q` loses no drawing, unless I say yes.
+12. Nothing that I do at the desk turns the table or moves the dials.
 
 ## Other rules
 - Drawings are text, in text files. Pictures such as PNGs aren't read.
@@ -19,8 +27,8 @@
 - A lone figure that lands half a turn away is ambiguous too.
 - Poses repeat around a ring. If the figures aren't a whole number of sets, the strip says that poses in order or reversed have a hiccup, and a ring with fewer figures than poses leaves the last ones out.
 - Changing a ring's character or number of figures sets it up afresh, at once, with the eye on its first figure. The table doesn't turn.
-- A ring that's taken away and brought back has the same character, but its usual number of figures.
-- The table and the strip are sized for the largest character that `c` can reach, so only a new window size changes them. The outer ring keeps just inside the rim, and the inner rings stay where they started, even if a larger character then overlaps them.
+- A ring that's taken away and brought back has the same character, with any changes from the desk, but its usual number of figures.
+- The table and the strip are sized for the largest character that `c` can reach, so only a new window size, or coming back from the desk with a changed drawing, changes them. The outer ring keeps just inside the rim, and the inner rings stay where they started, even if a larger character then overlaps them.
 - A new spin counts from the next flash. A longer interval doesn't delay the flash that's already on its way.
 - A flash that comes late is still one step, so a slow terminal slows the toy and never skips a view.
 - The first three loaded characters get a ring each, and the outer ring starts matched. `c` reaches the rest, and the built-in ones.
@@ -33,3 +41,18 @@
 - Emoji are accepted, though terminals differ on them.
 - A file is refused if it has a blank pose, a tab or a hidden character inside a line, an accent that the screen has no cell for, bytes that aren't UTF-8, a pose that's too large or too many poses, with the line's number. One that's over 1 MiB, counting its margins, is refused too. The toy then exits with 1, and doesn't start.
 - A window under 74 by 20 shows a request for more room, in place of the help too. In any larger one, only a character's name is ever cut short. If the strip is short of rows, it drops its diagram, and then its dividing rows.
+
+### The desk
+- `e` opens the chosen ring's character at the watched pose, without its shared margin, and `d` opens one blank pose, "unnamed". No flash happens at the desk, and the first one afterward comes a whole interval later.
+- Blank cells show a ghost of the pose before, or of the last for the first. With colors, an ASCII mark's ghost is that mark in gray. Any other ghost is a dim ░, or a dim · if this pose has a ░ of its own.
+- A typed character is ignored if it doesn't fit, is hidden, has no cell of its own, or would join up with what's beside it, as an accent, a skin tone or half a flag does. Such marks in a loaded character are kept whole. Pasted text is ignored.
+- Overwriting or blanking any cell of a wide mark blanks all of it. A no-break or wide space is a mark, but a pose that has only those is blank.
+- Undo goes back as far as opening, even past a save. A key that leaves the drawing as it was isn't a change. Undoing Ctrl-N shows the pose that was copied, and undoing Ctrl-D shows the one that comes back.
+- A blank pose, or a row that only says `next`, stops a save, and stops Esc unless the drawing is as it was opened. The desk goes to the first, and for a row the cursor keeps its column.
+- Esc changes no ring if the drawing is as it was opened, though a name that it was saved under stays. A new character that's left blank is dropped. Otherwise each ring that has the character is set up afresh with as many figures. A new one goes on the chosen ring, and last among those that `c` reaches.
+- A file that's listed twice is two characters, and each is changed by itself.
+- A name has 1 to 20 English letters, digits, `-` or `_`, with no `-` first, and other keys are ignored. The character's name is offered if it qualifies and isn't "unnamed". Typing adds to it, and Backspace takes from its end.
+- NAME.txt goes in the folder that the toy was started in, with the margin that the desk shows. If anything has that name, even from my own last save, the desk asks, and any key but `y` goes back to the drawing. So does a failed save, which says why and doesn't rename the character. A link is never saved over or through.
+- `q` asks if any character that `c` reaches differs from its last save, or from how it came if it has none. A shared margin is no difference. The question names those characters, and a toy that's playing plays on behind it.
+- Shift and Caps Lock don't matter for `e`, `d` or `y`. Ctrl-C always quits at once. Ctrl-Z doesn't suspend the toy at the desk or at a question.
+- In a window that's too small, the desk can't be opened or drawn on. There `q` quits, as the screen says, and asks first if a drawing isn't saved, counting the one on the desk.
