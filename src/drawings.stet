@@ -120,7 +120,7 @@ fn read_pose(lines: [Str], first_line_number: Int) -> Pose {
 }
 
 // A line's width isn't judged here, since that depends on the character's other poses.
-fn mistake_in(line: Str, row: Size) -> Mistake? {
+pub fn mistake_in(line: Str, row: Size) -> Mistake? {
   if row >= max_pose_rows { return :too_tall }
   if line.chars.any(char => char.is_unsafe_to_print()) { return :hidden_character }
   if not can_be_shown(line) { return :cant_be_shown }
