@@ -1,0 +1,108 @@
+// The drawing desk: one character's poses, a cursor, and the way back to how they were opened.
+import ./drawings { Character, max_pose_columns, max_pose_rows }
+import ./sketches { Column, Row, Sketch }
+import ./turns { max_figures }
+
+// The name of a new character, until it's saved.
+pub const unnamed: Str = "unnamed"
+
+// Versions share the poses that they have in common, since every key copies the whole desk.
+pub type Sketches = List<Frozen<Sketch>> where 1 <= it.size <= max_figures
+
+// How things were just before a change.
+type Version { poses: Sketches, pose_index: Size } where pose_index < poses.size
+
+pub type Desk {
+  pub readonly name: Text,
+  pub readonly poses: Sketches,
+  pub readonly pose_index: Size,
+  pub readonly row: Row = 0,
+  pub readonly column: Column = 0,
+  opened: Sketches,
+  past: List<Frozen<Version>> = [],
+}
+  claim @pose_index < @poses.size
+
+pub fn Desk.blank() -> Desk {
+  poses: Sketches = [Frozen.of(Sketch.blank())]
+  Desk { name: unnamed, poses, pose_index: 0, opened: poses }
+}
+
+pub fn Desk.of(character: Character, pose_index: Size) -> Desk {
+  require pose_index < character.poses.size
+
+  poses: Sketches = character.poses.map(pose => Frozen.of(Sketch.of(pose)))
+  Desk { name: character.name, poses, pose_index, opened: poses }
+}
+
+pub fn Desk.pose(self) -> read Sketch { @poses[@pose_index].value }
+
+pub fn Desk.pose_before(self) -> read Sketch {
+  @poses[(@pose_index - 1).floor_mod(@poses.size)].value
+}
+
+pub fn Desk.is_as_opened(self) -> Bool { @poses == @opened }
+
+// The cursor stops at the edges.
+pub fn Desk.move_cursor(edit self, down: i8, right: i8) {
+  @row = (@row + down).clamp(0, max_pose_rows - 1)
+  @column = (@column + right).clamp(0, max_pose_columns - 1)
+}
+
+pub fn Desk.start_next_row(edit self) {
+  if Row.of(@row + 1) is some(row) { (@row, @column) = (row, 0) }
+}
+
+pub fn Desk.turn_to_pose(edit self, onward: i8) {
+  @pose_index = (@pose_index + onward).floor_mod(@poses.size)
+}
+
+pub fn Desk.type_char(edit self, char: Char) {
+  var pose = copy @pose()
+  end = pose.put(@row, @column, char) else return
+  @redraw(pose)
+  @column = min(end, max_pose_columns - 1)
+}
+
+pub fn Desk.backspace(edit self) {
+  @move_cursor(0, -1)
+  var pose = copy @pose()
+  pose.erase(@row, @column, @column + 1)
+  @redraw(pose)
+}
+
+pub fn Desk.slide(edit self, down: i8, right: i8) {
+  var pose = copy @pose()
+  pose.slide(down, right)
+  @redraw(pose)
+}
+
+// A key that leaves the pose as it was isn't a change, so Ctrl-Z never seems to do nothing.
+fn Desk.redraw(edit self, take pose: Sketch) {
+  if pose == @pose() { return }
+  @remember()
+  @poses[@pose_index] = Frozen.of(pose)
+}
+
+pub fn Desk.copy_pose(edit self) {
+  if @poses.size == max_figures { return }
+  @remember()
+  @poses.insert(@pose_index + 1, @poses[@pose_index])
+  @pose_index += 1
+}
+
+pub fn Desk.delete_pose(edit self) {
+  if @poses.size == 1 { return }
+  @remember()
+  _ = @poses.remove(@pose_index)
+  @pose_index = max(@pose_index - 1, 0)
+}
+
+fn Desk.remember(edit self) {
+  @past.push(Frozen.of(Version { poses: @poses, pose_index: @pose_index }))
+}
+
+pub fn Desk.undo(edit self) {
+  version = @past.pop() else return
+  (@poses, @pose_index) = (version.poses, version.pose_index)
+}
