@@ -12,12 +12,22 @@ pub type Sketches = List<Frozen<Sketch>> where 1 <= it.size <= max_figures
 // How things were just before a change.
 type Version { poses: Sketches, pose_index: Size } where pose_index < poses.size
 
+// What a file can't hold.
+pub table Fault | message: Str {
+  blank_pose    | "This pose is blank. Draw something in it, or delete it with Ctrl-D."
+  divider       | "This row only says next, which would divide the pose in two. Change it."
+}
+
+// What the desk is telling the child, until the next key.
+pub type Message = nothing | fault(Fault)
+
 pub type Desk {
   pub readonly name: Text,
   pub readonly poses: Sketches,
   pub readonly pose_index: Size,
   pub readonly row: Row = 0,
   pub readonly column: Column = 0,
+  pub message: Message = :nothing,
   opened: Sketches,
   past: List<Frozen<Version>> = [],
 }
@@ -105,4 +115,33 @@ fn Desk.remember(edit self) {
 pub fn Desk.undo(edit self) {
   version = @past.pop() else return
   (@poses, @pose_index) = (version.poses, version.pose_index)
+}
+
+// Returns whether a file can hold the drawing. If not, it goes to the first fault and says what it
+// is.
+pub fn Desk.check(edit self) -> Bool {
+  for pose_index, pose in @poses {
+    lines = pose.lines()
+    if lines.all(line => line.is_blank()) {
+      (@pose_index, @message) = (pose_index, :fault(:blank_pose))
+      return false
+    }
+
+    if lines.find_where(line => drawings.is_divider(line)) is some(row) {
+      (@pose_index, @row, @message) = (pose_index, row, :fault(:divider))
+      return false
+    }
+  }
+
+  true
+}
+
+// The drawing as a file has it.
+pub fn Desk.text(self) -> Text {
+  @poses.map(pose => pose.lines().join("\n") + "\n").join("next\n")
+}
+
+// The table gets what loading the file would give, so the two can't differ. Call `check` first.
+pub fn Desk.character(self) -> Character {
+  Character.new(@name, drawings.read_poses(@text())) catch _ { panic("the drawing was checked") }
 }

@@ -77,3 +77,46 @@ test "a drawing that's put back by hand is as it was opened" {
   desk.type_text("o")
   expect desk.is_as_opened()
 }
+
+test "a character that's opened is written as it would be drawn in a file, and is the same again" {
+  character = drawings.built_in()[each(0..4)]
+  var desk = Desk.of(character, 0)
+  expect desk.check() and desk.character() == character
+  expect desk_with("  o \n\nNEXT\n\n 猫").text() == " o\nnext\n\n猫\n"
+}
+
+test "the file keeps the margin that the desk shows, and the table cuts it off" {
+  var desk = desk_with("o")
+  desk.slide(1, 1)
+  expect desk.text() == "\n o\n" and desk.character().poses == [["", "o"]]
+}
+
+test "a blank pose is a fault, even the last, which a file would quietly lose" {
+  var desk = desk_with("a\nnext\nb\nnext\nc", each(0..3))
+  blank_index = copy desk.pose_index
+  desk.type_text(each(" ", "\u{a0}", "\u{3000}"))
+  desk.turn_to_pose(1)
+  expect not desk.check() and desk.message == :fault(:blank_pose) and desk.pose_index == blank_index
+}
+
+test "the desk goes to the first fault of either kind" {
+  var desk = desk_with("a\nnext\nb\nnext\nc", 2)
+  desk.type_text(" ")
+  desk.turn_to_pose(-1)
+  desk.type_text("\n\n" + each("next", "  NEXT", "\u{a0}neXt") + "\nnext\n")
+  desk.turn_to_pose(-1)
+  expect not desk.check() and desk.message == :fault(:divider)
+  expect (desk.pose_index, desk.row) == (1, 2)
+
+  desk.turn_to_pose(-1)
+  desk.move_cursor(-2, 0)
+  desk.backspace()
+  desk.turn_to_pose(1)
+  expect not desk.check() and desk.message == :fault(:blank_pose) and desk.pose_index == 0
+}
+
+test "next with any other mark is no fault" {
+  var desk = Desk.blank()
+  desk.type_text("next day\n[NEXT]")
+  expect desk.check() and desk.character().poses == [["next day", "[NEXT]"]]
+}

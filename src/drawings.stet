@@ -35,7 +35,7 @@ pub fn decode(content: [u8]) -> Str {
   content.utf8() else panic("it has no invalid bytes")
 }
 
-fn is_divider(line: Str) -> Bool {
+pub fn is_divider(line: Str) -> Bool {
   // **Only next.** The claims below rest on this, and would let any other line be dropped too.
   claim result == (unicode.trim(line).bytes is ['n' | 'N', 'e' | 'E', 'x' | 'X', 't' | 'T'])
 
