@@ -1,4 +1,5 @@
 // The state of the toy, and what a child can do to it.
+import ./desks { Desk }
 import ./drawings { Character }
 import ./eye
 import ./paints { Looks }
@@ -13,21 +14,23 @@ pub type App {
   pub readonly is_paused: Bool = false,
   pub is_showing_help: Bool = false,
   pub looks: Looks = :colored,
-  cast: List<Character>,                // the loaded characters, and then the built-in ones
+  pub desk: Desk? = none,
+  cast: List<Character>,                // the loaded characters, the built-in ones and the new ones
   cast_indexes: [Size; 3] = [0, 1, 2],  // which of them each ring has, or had last
+  desk_index: Size = 0,                 // which is on the desk, or the cast's size for a new one
 }
   claim @selected < @turntable.rings.size
 
   // **Only a flash turns the table.** This and the next two cover any action that's added later.
   claim every method except [flash, flash_once] { @turntable.angle == old @turntable.angle }
 
-  // **Still figures.** They only change when a child asks for other figures or rings.
-  claim every method except [add_figures, swap_character, set_ring_count] {
+  // **Still figures.** They only change when a child asks for other figures or rings, or draws.
+  claim every method except [add_figures, swap_character, set_ring_count, leave_desk] {
     have_same_figures(@turntable.rings, old @turntable.rings)
   }
 
-  // Even then, the rings that weren't chosen stay as they are.
-  claim every method except [flash, flash_once, set_ring_count] {
+  // Even then, the rings that weren't chosen stay as they are. A drawing may be on several.
+  claim every method except [flash, flash_once, set_ring_count, leave_desk] {
     @turntable.rings.size == old @turntable.rings.size and every i, ring in @turntable.rings {
       i == old @selected or ring == (old @turntable.rings)[i]
     }
@@ -122,4 +125,37 @@ pub fn App.set_ring_count(edit self, count: Size) {
   for index in @turntable.rings.size..count {
     @turntable.rings.push(new_ring(@cast[@cast_indexes[index]], index))
   }
+}
+
+pub fn App.edit_character(edit self) {
+  @desk = Desk.of(@ring().character, @ring().pose_of(@ring().watched))
+  @desk_index = @cast_indexes[@selected]
+}
+
+pub fn App.draw_new_character(edit self) { (@desk, @desk_index) = (Desk.blank(), @cast.size) }
+
+// The desk stays open if it has a changed drawing that a file couldn't hold.
+pub fn App.leave_desk(edit self) {
+  edit desk = @desk else return
+  if not desk.is_as_opened() {
+    if not desk.check() { return }
+    @put_on_table(desk.character())
+  }
+
+  @desk = none
+}
+
+fn App.put_on_table(edit self, character: Character) {
+  if @desk_index == @cast.size {
+    @cast.push(character)
+    @cast_indexes[@selected] = @desk_index
+  } else {
+    @cast[@desk_index] = character
+  }
+
+  for index, edit ring in @turntable.rings {
+    if @cast_indexes[index] == @desk_index { ring = Ring.new(character, ring.count) }
+  }
+
+  @turntable.fit_to(@cast)
 }

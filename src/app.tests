@@ -51,3 +51,62 @@ test "rings come and go on the inside" {
   app.set_ring_count(3)
   expect app.summary() == "13 walker, 9 spark, 6 spark"
 }
+
+fn App.type_text(edit self, text: Str) {
+  edit desk = @desk else panic("the desk isn't open")
+  for char in text.chars { desk.type_char(char) }
+}
+
+test "a new character goes on the chosen ring, and comes last among those that c reaches" {
+  var app = App.new([])
+  app.flash()
+  app.select_next_ring()
+  before = copy app.turntable
+  app.draw_new_character()
+  app.type_text("o")
+  app.leave_desk()
+  expect app.summary() == "12 walker, 10 unnamed, 6 spark" and app.ring().watched == 0
+  expect app.turntable.rings[0] == before.rings[0] and app.turntable.rings[2] == before.rings[2]
+  for name in ["walker", "frog", "spark", "bird", "unnamed"] {
+    app.swap_character()
+    expect app.ring().character.name == name
+  }
+}
+
+test "a drawing that's as it was opened changes nothing" {
+  var app = App.new([])
+  app.flash()
+  before = copy app.turntable
+  if each(true, false) { app.edit_character() } else { app.draw_new_character() }
+  app.leave_desk()
+  expect app.desk is none and app.turntable == before and app.cast == drawings.built_in()
+}
+
+test "a ring that was away comes back with the changed character" {
+  var app = App.new([])
+  app.set_ring_count(1)
+  app.swap_character()
+  app.edit_character()
+  app.type_text("!")
+  app.leave_desk()
+  app.set_ring_count(2)
+  expect app.turntable.rings[1].character.poses[0] == ["!", "", "@..@"]
+}
+
+test "a file that's listed twice is changed on just its own ring" {
+  var app = App.new([character("mine", "o", 2), character("mine", "o", 2)])
+  app.edit_character()
+  app.type_text("x")
+  app.leave_desk()
+  expect app.turntable.rings.map(ring => ring.character.poses[0][0]) == ["x", "o"]
+}
+
+test "the table shrinks to the largest character, and the inner rings stand clear of the same" {
+  var app = App.new([character("mine", "o#########", 1)])
+  first_outer = copy app.turntable.layout.first_outer
+  app.edit_character()
+  app.type_text("o".pad_end(12))
+  app.leave_desk()
+  expect app.turntable.layout.largest == App.new([]).turntable.layout.largest
+  expect app.turntable.layout.first_outer == first_outer
+}

@@ -26,14 +26,21 @@ pub type Turntable {
 
 // `cast` has the characters that may be put in a ring later.
 pub fn Turntable.new(strobe: Strobe, take rings: Rings, cast: [Character] = []) -> Turntable {
-  first_outer = rings[0].character.extent()
-  var largest = first_outer
+  layout = Layout { first_outer: rings[0].character.extent(), largest: room_for(rings, cast) }
+  Turntable { strobe, rings, layout }
+}
+
+// Sizes the table again, after the cast has changed.
+pub fn Turntable.fit_to(edit self, cast: [Character]) { @layout.largest = room_for(@rings, cast) }
+
+fn room_for(rings: Rings, cast: [Character]) -> Extent {
+  var largest = Extent { columns: 0, rows: 0 }
   for character in rings.map(ring => ring.character) + copy cast {
     largest.columns = max(largest.columns, character.columns)
     largest.rows = max(largest.rows, character.rows)
   }
 
-  Turntable { strobe, rings, layout: Layout { first_outer, largest } }
+  largest
 }
 
 // Turns the table to where the next flash catches it.
