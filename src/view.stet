@@ -1,7 +1,8 @@
 // What the screen shows, and what each key does.
 import extra/term_ui as ui
-import extra/tui { Run, Style }
+import extra/tui { Key, Mods, Run, Style }
 import ./app { App }
+import ./desk_view
 import ./help
 import ./paints
 import ./scene
@@ -27,9 +28,13 @@ pub fn show(edit app: App) {
   // The beat is the flash interval, which the step and the strip's sums are worked out from.
   claim before ui.every(_, period) { period.ms() == old app.turntable.strobe.flash_ms }
 
+  var has_room = true
   ui.column(height: :fill, style: paints.plain, () => ui.with_size((columns, rows) => {
-    if columns < min_columns or rows < min_rows {
+    has_room = columns >= min_columns and rows >= min_rows
+    if not has_room {
       ui.text("Please make the window bigger, to 80 by 24 or more. Press q to quit.")
+    } else if app.desk is some(desk) {
+      ui.column(width: :at_most(76), padding: (2, 0), () => desk_view.show(desk, app.looks))
     } else if app.is_showing_help {
       ui.column(width: :at_most(76), padding: (2, 0), () => help.show(app.looks))
     } else {
@@ -37,13 +42,22 @@ pub fn show(edit app: App) {
     }
   }))
 
+  if app.desk is not none {
+    if has_room { handle_desk_keys(edit app) } else if is_typed("qQ") { ui.quit() }
+    return
+  }
+
   // A beat is one flash even if it comes late, so a slow terminal can't spoil the illusion.
   if not app.is_paused and ui.every("flash", app.turntable.strobe.interval()) { app.flash() }
 
   if is_typed("qQ") { ui.quit() }
   if is_typed("?hH") { app.is_showing_help = not app.is_showing_help }
   if ui.is_pressed(:escape) { app.is_showing_help = false }
-  if not app.is_showing_help { handle_toy_keys(edit app) }
+  if app.is_showing_help { return }
+
+  handle_toy_keys(edit app)
+  if has_room and is_typed("eE") { app.edit_character() }
+  if has_room and is_typed("dD") { app.draw_new_character() }
 }
 
 fn show_toy(app: App, columns: Size) {
@@ -75,6 +89,23 @@ fn handle_toy_keys(edit app: App) {
   if is_typed("rR") { app.reverse_spin() }
   if is_typed(" ") { app.toggle_pause() }
   if is_typed("nN") { app.flash_once() }
+}
+
+fn handle_desk_keys(edit app: App) {
+  take_every_key((key, mods) => {
+    edit desk = app.desk else return
+    if desk_view.press(edit desk, key, mods) { app.leave_desk() }
+  })
+}
+
+// Ctrl-C is left to quit, and Ctrl-L goes on to redraw the screen.
+fn take_every_key(press: fn(Key, Mods)) {
+  ui.intercept_keys(event => {
+    :key(key, mods) = event else return false
+    if (key, mods) is (:char('c'), :ctrl) { return false }
+    press(key, mods)
+    (key, mods) is not (:char('l'), :ctrl)
+  })
 }
 
 // Each key is listed with its shifted form, so that Shift and Caps Lock don't matter.

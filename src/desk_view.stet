@@ -1,0 +1,119 @@
+// What the drawing desk shows, and what each key does there.
+import extra/term_ui as ui
+import extra/tui { Frame, Key, Mods, Style }
+import ./desks { Desk }
+import ./drawings { max_pose_columns, max_pose_rows }
+import ./paints { Looks }
+import ./sketches { Sketch }
+
+const keys = [
+  ("Type", "draw a mark"),
+  ("← → ↑ ↓", "move the cursor"),
+  ("Enter", "start the next row"),
+  ("Backspace", "rub out"),
+  ("Shift-arrows", "slide the whole pose"),
+  ("Tab Shift-Tab", "next pose, or the one before"),
+  ("Ctrl-N", "add a copy of this pose"),
+  ("Ctrl-D", "delete this pose"),
+  ("Ctrl-Z", "undo"),
+  ("Esc", "try it on the table"),
+]
+
+pub fn show(desk: Desk, looks: Looks) {
+  ui.label("")
+  ui.label("Drawing desk: {desk.name}", style: paints.key)
+  ui.label("")
+  ui.row(() => {
+    ui.column(width: :fixed(24), () => {
+      ui.label("pose {desk.pose_index + 1} of {desk.poses.size}")
+      ui.canvas(
+        height: :fixed(max_pose_rows + 2),
+        (edit frame) => draw_grid(edit frame, desk, looks),
+      )
+      ui.label("row {desk.row + 1}, column {desk.column + 1}", style: paints.faint)
+    })
+
+    ui.column(
+      width: :fill,
+      () => for (key, meaning) in keys {
+        ui.row(() => {
+          ui.label(key, style: paints.key, width: :fixed(15))
+          ui.label(meaning)
+        })
+      },
+    )
+  })
+
+  ui.label("")
+  match desk.message {
+    :nothing => if desk.poses.size > 1 {
+      ui.text("The faint ghost shows where the pose before has marks.", style: paints.faint)
+    }
+    :fault(fault) => ui.text(fault.message, style: paints.key)
+  }
+}
+
+// The cells are inside a border, so they begin at column 1 and row 1.
+fn draw_grid(edit frame: Frame, desk: Desk, looks: Looks) {
+  edge = "─".repeat(max_pose_columns)
+  frame.put(0, 0, "┌{edge}┐", paints.faint)
+  for row in 1..=max_pose_rows {
+    frame.put(0, row, "│{" ".repeat(max_pose_columns)}│", paints.faint)
+  }
+
+  frame.put(0, max_pose_rows + 1, "└{edge}┘", paints.faint)
+
+  draw_ghost(edit frame, desk.pose_before(), desk.pose(), looks)
+  for mark in desk.pose().marks {
+    frame.put(mark.column + 1, mark.row + 1, mark.glyph, paints.ink)
+  }
+
+  frame.cursor = (desk.column + 1, desk.row + 1)
+}
+
+// Only a color can set a mark's own shape apart as a ghost, and an emoji ignores even that.
+fn draw_ghost(edit frame: Frame, ghost: Sketch, pose: Sketch, looks: Looks) {
+  shade = if pose.marks.any(mark => mark.glyph == "░") { "·" } else { "░" }
+  for mark in ghost.marks {
+    glyph = if looks is :colored and mark.glyph.is_ascii() { mark.glyph[..] } else { shade }
+    for column in mark.column..mark.end {
+      if pose.marks.any(cover => cover.overlaps(mark.row, column, column + 1)) { continue }
+      frame.put(column + 1, mark.row + 1, glyph, paints.ghost)
+    }
+  }
+}
+
+// Returns true if the child asks to go back to the table.
+pub fn press(edit desk: Desk, key: Key, mods: Mods) -> Bool {
+  desk.message = :nothing
+  match (key, mods) {
+    (:escape, :plain) => return true
+    (:char(char), :plain) => desk.type_char(char)
+    (:enter, :plain) => desk.start_next_row()
+    (:tab, :plain) => desk.turn_to_pose(1)
+    (:tab, :shift) => desk.turn_to_pose(-1)
+    (:char('n'), :ctrl) => desk.copy_pose()
+    (:char('d'), :ctrl) => desk.delete_pose()
+    (:char('z'), :ctrl) => desk.undo()
+    _ if is_backspace(key, mods) => desk.backspace()
+    (_, :plain) if direction(key) is some((down, right)) => desk.move_cursor(down, right)
+    (_, :shift) if direction(key) is some((down, right)) => desk.slide(down, right)
+    else => {}
+  }
+
+  false
+}
+
+// Some terminals send Ctrl-H for it.
+fn is_backspace(key: Key, mods: Mods) -> Bool {
+  (key, mods) is (:backspace, :plain) | (:char('h'), :ctrl)
+}
+
+// How many rows down and columns right an arrow points.
+table direction(key: Key) -> (i8, i8)? {
+  :up    => (-1, 0)
+  :down  => (1, 0)
+  :left  => (0, -1)
+  :right => (0, 1)
+  else   => none
+}

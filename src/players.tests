@@ -1,0 +1,81 @@
+// Plays the toy in a Session, and reads the desk back as a child would see it, for the other tests.
+import extra/term_ui as ui
+import extra/tui { Frame }
+import ./app { App }
+import ./drawings { Character }
+import ./paints
+import ./screens
+import ./view
+
+pub const up = "\x1b[A"
+pub const down = "\x1b[B"
+pub const right = "\x1b[C"
+pub const left = "\x1b[D"
+pub const shift_up = "\x1b[1;2A"
+pub const shift_down = "\x1b[1;2B"
+pub const shift_right = "\x1b[1;2C"
+pub const shift_left = "\x1b[1;2D"
+pub const shift_tab = "\x1b[Z"
+pub const escape = "\x1b"
+pub const backspace = "\x7f"
+pub const ctrl_d = "\x04"
+pub const ctrl_n = "\x0e"
+pub const ctrl_s = "\x13"
+pub const ctrl_z = "\x1a"
+
+pub data Child { app: App, session: ui.Session }
+
+// The toy is paused.
+pub fn Child.new(loaded: [Character] = [], size: (Int, Int) = (80, 24)) -> Child {
+  var child = Child { app: App.new(loaded), session: ui.Session.new(size) }
+  _ = child.frame()
+  child.press(" ")
+  child
+}
+
+pub fn Child.frame(edit self) -> Frame {
+  @session.render((edit provider) => with ui.View = edit provider { view.show(edit @app) })
+}
+
+pub fn Child.press(edit self, keys: Str) {
+  @session.send_keys(keys, uses_alt: false)
+  _ = @frame()
+}
+
+pub fn Child.wait(edit self, time: Duration) {
+  @session.advance(time)
+  _ = @frame()
+}
+
+pub fn Child.sees(edit self, words: Str) -> Bool { @frame().text().contains(words) }
+
+fn grid_corner(screen: Frame) -> (Int, Int) {
+  corner =
+    screens.cells(screen).first_where(cell => cell.glyph == '┌') else panic("there's no grid")
+  (corner.column, corner.row)
+}
+
+// What's in the grid, with rows and columns that count from 1.
+pub fn grid_cells(screen: Frame) -> List<screens.Cell> {
+  (column, row) = grid_corner(screen)
+  screens.cells(screen)
+    .map(cell => screens.Cell { ..cell, column: cell.column - column, row: cell.row - row })
+    .filter(cell => 1 <= cell.column <= 12 and 1 <= cell.row <= 6)
+}
+
+// The row, column and glyph of each of this pose's marks.
+pub fn Child.marks(edit self) -> List<(Int, Int, Char)> { @cells_in(paints.ink.color) }
+
+pub fn Child.ghosts(edit self) -> List<(Int, Int, Char)> { @cells_in(paints.ghost.color) }
+
+fn Child.cells_in(edit self, color: tui.Color) -> List<(Int, Int, Char)> {
+  cells = grid_cells(@frame()).filter(cell => cell.color == color)
+  cells.map(cell => (cell.row, cell.column, cell.glyph))
+}
+
+// Its row and column.
+pub fn Child.cursor(edit self) -> (Int, Int) {
+  screen = @frame()
+  (column, row) = screen.cursor else panic("there's no cursor")
+  (row - grid_corner(screen).1, column - grid_corner(screen).0)
+}
