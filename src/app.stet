@@ -1,6 +1,6 @@
 // The state of the toy, and what a child can do to it.
 import ./desks { Desk }
-import ./drawings { Character }
+import ./drawings { Character, Poses }
 import ./eye
 import ./paints { Looks }
 import ./rings { Ring }
@@ -8,14 +8,18 @@ import ./strobe { Strobe }
 import ./turns { FigureCount }
 import ./turntable { Turntable, max_rings }
 
+// `kept` is how the character came or was last saved. A new one has none until it's saved.
+data Member { character: Character, kept: Poses? }
+
 pub type App {
   pub readonly turntable: Turntable,
   pub readonly selected: Size = 0,  // the ring that the keys change
   pub readonly is_paused: Bool = false,
   pub is_showing_help: Bool = false,
+  pub is_asking_to_quit: Bool = false,
   pub looks: Looks = :colored,
   pub desk: Desk? = none,
-  cast: List<Character>,                // the loaded characters, the built-in ones and the new ones
+  cast: List<Member>,                   // the loaded characters, the built-in ones and the new ones
   cast_indexes: [Size; 3] = [0, 1, 2],  // which of them each ring has, or had last
   desk_index: Size = 0,                 // which is on the desk, or the cast's size for a new one
 }
@@ -54,7 +58,10 @@ pub fn App.new(loaded: [Character]) -> App {
   cast = copy loaded + drawings.built_in()
   ring_count = if loaded.is_empty() { max_rings } else { min(loaded.size, max_rings) }
   rings = List.filled_by(ring_count, index => new_ring(cast[index], index))
-  App { turntable: Turntable.new(Strobe {}.matched_to(rings[0].count), rings, cast), cast }
+  App {
+    turntable: Turntable.new(Strobe {}.matched_to(rings[0].count), rings, cast),
+    cast: cast.map(character => Member { character, kept: character.poses }),
+  }
 }
 
 // The ring holds a whole number of sets of poses, so that they play with no hiccup.
@@ -108,7 +115,7 @@ pub fn App.add_figures(edit self, more: i8) {
 
 pub fn App.swap_character(edit self) {
   @cast_indexes[@selected] = (@cast_indexes[@selected] + 1) % @cast.size
-  @turntable.rings[@selected] = Ring.new(@cast[@cast_indexes[@selected]], @ring().count)
+  @turntable.rings[@selected] = Ring.new(@cast[@cast_indexes[@selected]].character, @ring().count)
 }
 
 // Rings come and go on the inside, and the others stay as they are.
@@ -123,13 +130,13 @@ pub fn App.set_ring_count(edit self, count: Size) {
   @selected = min(@selected, count - 1)
   @turntable.rings.truncate(count)
   for index in @turntable.rings.size..count {
-    @turntable.rings.push(new_ring(@cast[@cast_indexes[index]], index))
+    @turntable.rings.push(new_ring(@cast[@cast_indexes[index]].character, index))
   }
 }
 
 pub fn App.edit_character(edit self) {
-  @desk = Desk.of(@ring().character, @ring().pose_of(@ring().watched))
   @desk_index = @cast_indexes[@selected]
+  @desk = Desk.of(@ring().character, @cast[@desk_index].kept, @ring().pose_of(@ring().watched))
 }
 
 pub fn App.draw_new_character(edit self) { (@desk, @desk_index) = (Desk.blank(), @cast.size) }
@@ -139,23 +146,35 @@ pub fn App.leave_desk(edit self) {
   edit desk = @desk else return
   if not desk.is_as_opened() {
     if not desk.check() { return }
-    @put_on_table(desk.character())
+    @put_on_table(Member { character: desk.character(), kept: desk.kept })
   }
 
   @desk = none
 }
 
-fn App.put_on_table(edit self, character: Character) {
+fn App.put_on_table(edit self, member: Member) {
   if @desk_index == @cast.size {
-    @cast.push(character)
+    @cast.push(member)
     @cast_indexes[@selected] = @desk_index
   } else {
-    @cast[@desk_index] = character
+    @cast[@desk_index] = member
   }
 
   for index, edit ring in @turntable.rings {
-    if @cast_indexes[index] == @desk_index { ring = Ring.new(character, ring.count) }
+    if @cast_indexes[index] == @desk_index { ring = Ring.new(member.character, ring.count) }
   }
 
-  @turntable.fit_to(@cast)
+  @turntable.fit_to(@cast.map(each => each.character))
+}
+
+// The characters that quitting would lose a drawing of. The desk speaks for the one that it has.
+pub fn App.unsaved_names(self) -> List<Text> {
+  var names = List<Text>()
+  for index, member in @cast {
+    if @desk is not none and index == @desk_index { continue }
+    if member.kept != member.character.poses { names.push(member.character.name) }
+  }
+
+  if @desk is some(desk) and desk.is_unsaved() { names.push(desk.name) }
+  names
 }

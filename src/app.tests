@@ -79,7 +79,7 @@ test "a drawing that's as it was opened changes nothing" {
   before = copy app.turntable
   if each(true, false) { app.edit_character() } else { app.draw_new_character() }
   app.leave_desk()
-  expect app.desk is none and app.turntable == before and app.cast == drawings.built_in()
+  expect app.desk is none and app.turntable == before and app.cast == App.new([]).cast
 }
 
 test "a ring that was away comes back with the changed character" {

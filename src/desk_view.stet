@@ -49,9 +49,14 @@ pub fn show(desk: Desk, looks: Looks) {
     :nothing => if desk.poses.size > 1 {
       ui.text("The faint ghost shows where the pose before has marks.", style: paints.faint)
     }
-    :fault(fault) => ui.text(fault.message, style: paints.key)
+    :fault(:blank_pose) =>
+      say("This pose is blank. Draw something in it, or delete it with Ctrl-D.")
+    :fault(:divider(row)) =>
+      say("Row {row + 1} only says next, which would divide the pose in two. Change that row.")
   }
 }
+
+fn say(words: Str) { ui.text(words, style: paints.key) }
 
 // The cells are inside a border, so they begin at column 1 and row 1.
 fn draw_grid(edit frame: Frame, desk: Desk, looks: Looks) {
@@ -103,6 +108,8 @@ pub fn press(edit desk: Desk, key: Key, mods: Mods) -> Bool {
 
   false
 }
+
+pub fn is_yes(key: Key, mods: Mods) -> Bool { key is :char('y' | 'Y') and mods is :plain }
 
 // Some terminals send Ctrl-H for it.
 fn is_backspace(key: Key, mods: Mods) -> Bool {

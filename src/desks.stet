@@ -1,5 +1,5 @@
 // The drawing desk: one character's poses, a cursor, and the way back to how they were opened.
-import ./drawings { Character, max_pose_columns, max_pose_rows }
+import ./drawings { Character, Poses, max_pose_columns, max_pose_rows }
 import ./sketches { Column, Row, Sketch }
 import ./turns { max_figures }
 
@@ -13,10 +13,7 @@ pub type Sketches = List<Frozen<Sketch>> where 1 <= it.size <= max_figures
 type Version { poses: Sketches, pose_index: Size } where pose_index < poses.size
 
 // What a file can't hold.
-pub table Fault | message: Str {
-  blank_pose    | "This pose is blank. Draw something in it, or delete it with Ctrl-D."
-  divider       | "This row only says next, which would divide the pose in two. Change it."
-}
+pub type Fault = blank_pose | divider(Row)
 
 // What the desk is telling the child, until the next key.
 pub type Message = nothing | fault(Fault)
@@ -28,6 +25,7 @@ pub type Desk {
   pub readonly row: Row = 0,
   pub readonly column: Column = 0,
   pub message: Message = :nothing,
+  pub readonly kept: Poses? = none,  // as it came or was last saved
   opened: Sketches,
   past: List<Frozen<Version>> = [],
 }
@@ -38,11 +36,11 @@ pub fn Desk.blank() -> Desk {
   Desk { name: unnamed, poses, pose_index: 0, opened: poses }
 }
 
-pub fn Desk.of(character: Character, pose_index: Size) -> Desk {
+pub fn Desk.of(character: Character, kept: Poses?, pose_index: Size) -> Desk {
   require pose_index < character.poses.size
 
   poses: Sketches = character.poses.map(pose => Frozen.of(Sketch.of(pose)))
-  Desk { name: character.name, poses, pose_index, opened: poses }
+  Desk { name: character.name, poses, pose_index, kept, opened: poses }
 }
 
 pub fn Desk.pose(self) -> read Sketch { @poses[@pose_index].value }
@@ -117,20 +115,19 @@ pub fn Desk.undo(edit self) {
   (@poses, @pose_index) = (version.poses, version.pose_index)
 }
 
-// Returns whether a file can hold the drawing. If not, it goes to the first fault and says what it
-// is.
+fn fault_in(pose: Sketch) -> Fault? {
+  lines = pose.lines()
+  if lines.all(line => line.is_blank()) { return :blank_pose }
+  :divider(try lines.find_where(line => drawings.is_divider(line)))
+}
+
+// Returns whether a file can hold the drawing. If not, it goes to the first fault and names it.
 pub fn Desk.check(edit self) -> Bool {
   for pose_index, pose in @poses {
-    lines = pose.lines()
-    if lines.all(line => line.is_blank()) {
-      (@pose_index, @message) = (pose_index, :fault(:blank_pose))
-      return false
-    }
-
-    if lines.find_where(line => drawings.is_divider(line)) is some(row) {
-      (@pose_index, @row, @message) = (pose_index, row, :fault(:divider))
-      return false
-    }
+    fault = fault_in(pose.value) else continue
+    (@pose_index, @message) = (pose_index, :fault(fault))
+    if fault is :divider(row) { @row = row }
+    return false
   }
 
   true
@@ -144,4 +141,10 @@ pub fn Desk.text(self) -> Text {
 // The table gets what loading the file would give, so the two can't differ. Call `check` first.
 pub fn Desk.character(self) -> Character {
   Character.new(@name, drawings.read_poses(@text())) catch _ { panic("the drawing was checked") }
+}
+
+// The only fault that a drawing can be opened with is a new one's blank pose, which is no loss.
+pub fn Desk.is_unsaved(self) -> Bool {
+  if @poses.any(pose => fault_in(pose.value) is not none) { return not @is_as_opened() }
+  @kept != @character().poses
 }

@@ -7,7 +7,7 @@ fn Desk.type_text(edit self, text: Str) {
 fn Desk.drawn(self) -> List<Text> { @poses.map(pose => pose.lines().join("\n")) }
 
 fn desk_with(text: Str, pose_index: Size = 0) -> Desk {
-  Desk.of(Character.new("sam", drawings.read_poses(text)), pose_index)
+  Desk.of(Character.new("sam", drawings.read_poses(text)), none, pose_index)
 }
 
 test "the cursor stops at the edges, and Enter does nothing on the last row" {
@@ -80,7 +80,7 @@ test "a drawing that's put back by hand is as it was opened" {
 
 test "a character that's opened is written as it would be drawn in a file, and is the same again" {
   character = drawings.built_in()[each(0..4)]
-  var desk = Desk.of(character, 0)
+  var desk = Desk.of(character, none, 0)
   expect desk.check() and desk.character() == character
   expect desk_with("  o \n\nNEXT\n\n 猫").text() == " o\nnext\n\n猫\n"
 }
@@ -105,7 +105,7 @@ test "the desk goes to the first fault of either kind" {
   desk.turn_to_pose(-1)
   desk.type_text("\n\n" + each("next", "  NEXT", "\u{a0}neXt") + "\nnext\n")
   desk.turn_to_pose(-1)
-  expect not desk.check() and desk.message == :fault(:divider)
+  expect not desk.check() and desk.message == :fault(:divider(2))
   expect (desk.pose_index, desk.row) == (1, 2)
 
   desk.turn_to_pose(-1)

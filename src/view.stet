@@ -31,7 +31,9 @@ pub fn show(edit app: App) {
   var has_room = true
   ui.column(height: :fill, style: paints.plain, () => ui.with_size((columns, rows) => {
     has_room = columns >= min_columns and rows >= min_rows
-    if not has_room {
+    if app.is_asking_to_quit {
+      ui.column(width: :at_most(76), padding: (2, 0), () => show_quit_question(app))
+    } else if not has_room {
       ui.text("Please make the window bigger, to 80 by 24 or more. Press q to quit.")
     } else if app.desk is some(desk) {
       ui.column(width: :at_most(76), padding: (2, 0), () => desk_view.show(desk, app.looks))
@@ -42,15 +44,18 @@ pub fn show(edit app: App) {
     }
   }))
 
-  if app.desk is not none {
-    if has_room { handle_desk_keys(edit app) } else if is_typed("qQ") { ui.quit() }
-    return
+  // A beat is one flash even if it comes late, so a slow terminal can't spoil the illusion.
+  is_playing = not app.is_paused and app.desk is none
+  if is_playing and ui.every("flash", app.turntable.strobe.interval()) { app.flash() }
+
+  if app.is_asking_to_quit { return handle_quit_answer(edit app) }
+  if app.desk is not none and has_room { return handle_desk_keys(edit app) }
+
+  if is_typed("qQ") {
+    if app.unsaved_names().is_empty() { ui.quit() } else { app.is_asking_to_quit = true }
   }
 
-  // A beat is one flash even if it comes late, so a slow terminal can't spoil the illusion.
-  if not app.is_paused and ui.every("flash", app.turntable.strobe.interval()) { app.flash() }
-
-  if is_typed("qQ") { ui.quit() }
+  if app.desk is not none { return }
   if is_typed("?hH") { app.is_showing_help = not app.is_showing_help }
   if ui.is_pressed(:escape) { app.is_showing_help = false }
   if app.is_showing_help { return }
@@ -68,6 +73,20 @@ fn show_toy(app: App, columns: Size) {
 
   dials_line(app, columns)
   keys_line(app)
+}
+
+fn show_quit_question(app: App) {
+  ui.label("")
+  ui.text("You have changes that aren't saved. Quit and lose them?", style: paints.key)
+  ui.text("Press y to quit, or any other key to go back.")
+  ui.label("")
+  ui.text("Not saved: {app.unsaved_names().join(", ")}", style: paints.faint)
+}
+
+fn handle_quit_answer(edit app: App) {
+  take_every_key((key, mods) => {
+    if desk_view.is_yes(key, mods) { ui.quit() } else { app.is_asking_to_quit = false }
+  })
 }
 
 fn handle_toy_keys(edit app: App) {
