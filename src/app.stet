@@ -147,9 +147,20 @@ pub fn App.leave_desk(edit self) {
   if not desk.is_as_opened() {
     if not desk.check() { return }
     @put_on_table(Member { character: desk.character(), kept: desk.kept })
+  } else if @desk_index < @cast.size {
+    @keep_save(desk.name, desk.kept)
   }
 
   @desk = none
+}
+
+// The drawing is as it was opened, but it may have been saved under another name.
+fn App.keep_save(edit self, name: Str, kept: Poses?) {
+  @cast[@desk_index].character.rename(name)
+  @cast[@desk_index].kept = kept
+  for index, edit ring in @turntable.rings {
+    if @cast_indexes[index] == @desk_index { ring.rename(name) }
+  }
 }
 
 fn App.put_on_table(edit self, member: Member) {

@@ -4,6 +4,7 @@ import extra/tui { Frame, Key, Mods, Style }
 import ./desks { Desk }
 import ./drawings { max_pose_columns, max_pose_rows }
 import ./paints { Looks }
+import ./saving
 import ./sketches { Sketch }
 
 const keys = [
@@ -16,6 +17,7 @@ const keys = [
   ("Ctrl-N", "add a copy of this pose"),
   ("Ctrl-D", "delete this pose"),
   ("Ctrl-Z", "undo"),
+  ("Ctrl-S", "save"),
   ("Esc", "try it on the table"),
 ]
 
@@ -53,10 +55,26 @@ pub fn show(desk: Desk, looks: Looks) {
       say("This pose is blank. Draw something in it, or delete it with Ctrl-D.")
     :fault(:divider(row)) =>
       say("Row {row + 1} only says next, which would divide the pose in two. Change that row.")
+    :naming(typed) => {
+      ui.canvas(height: :fixed(1), (edit frame) => draw_name(edit frame, typed))
+      ui.text("Type up to 20 letters, digits, - or _. Enter saves, and Esc cancels.")
+    }
+    :replacing(name) => {
+      say("{name}.txt already exists. Replace it?")
+      ui.text("Press y to replace it, or any other key to go back.")
+    }
+    :saved => say("Saved as {desk.name}.txt.")
+    :failed(name, reason) => say("Couldn't save {name}.txt: {reason}.")
   }
 }
 
 fn say(words: Str) { ui.text(words, style: paints.key) }
+
+fn draw_name(edit frame: Frame, typed: Str) {
+  line = "Name to save it as: {typed}"
+  frame.put(0, 0, line, paints.key)
+  frame.cursor = (line.size, 0)
+}
 
 // The cells are inside a border, so they begin at column 1 and row 1.
 fn draw_grid(edit frame: Frame, desk: Desk, looks: Looks) {
@@ -73,7 +91,9 @@ fn draw_grid(edit frame: Frame, desk: Desk, looks: Looks) {
     frame.put(mark.column + 1, mark.row + 1, mark.glyph, paints.ink)
   }
 
-  frame.cursor = (desk.column + 1, desk.row + 1)
+  if desk.message is not :naming(_) | :replacing(_) {
+    frame.cursor = (desk.column + 1, desk.row + 1)
+  }
 }
 
 // Only a color can set a mark's own shape apart as a ghost, and an emoji ignores even that.
@@ -90,9 +110,30 @@ fn draw_ghost(edit frame: Frame, ghost: Sketch, pose: Sketch, looks: Looks) {
 
 // Returns true if the child asks to go back to the table.
 pub fn press(edit desk: Desk, key: Key, mods: Mods) -> Bool {
-  desk.message = :nothing
+  match replace(edit desk.message, :nothing) {
+    :naming(typed) => press_in_name(edit desk, typed, key, mods)
+    :replacing(name) => if is_yes(key, mods) { saving.save_over(edit desk, name) }
+    _ if (key, mods) is (:escape, :plain) => return true
+    else => press_on_grid(edit desk, key, mods)
+  }
+
+  false
+}
+
+fn press_in_name(edit desk: Desk, take typed: Text, key: Key, mods: Mods) {
   match (key, mods) {
-    (:escape, :plain) => return true
+    (:escape, :plain) => return
+    (:enter, :plain) if saving.is_name(typed) => return saving.save_new(edit desk, typed)
+    (:char(char), :plain) if saving.is_name("{typed}{char}") => typed.push_char(char)
+    _ if is_backspace(key, mods) => _ = typed.pop()
+    else => {}
+  }
+
+  desk.message = :naming(typed)
+}
+
+fn press_on_grid(edit desk: Desk, key: Key, mods: Mods) {
+  match (key, mods) {
     (:char(char), :plain) => desk.type_char(char)
     (:enter, :plain) => desk.start_next_row()
     (:tab, :plain) => desk.turn_to_pose(1)
@@ -100,13 +141,12 @@ pub fn press(edit desk: Desk, key: Key, mods: Mods) -> Bool {
     (:char('n'), :ctrl) => desk.copy_pose()
     (:char('d'), :ctrl) => desk.delete_pose()
     (:char('z'), :ctrl) => desk.undo()
+    (:char('s'), :ctrl) => saving.ask_for_name(edit desk)
     _ if is_backspace(key, mods) => desk.backspace()
     (_, :plain) if direction(key) is some((down, right)) => desk.move_cursor(down, right)
     (_, :shift) if direction(key) is some((down, right)) => desk.slide(down, right)
     else => {}
   }
-
-  false
 }
 
 pub fn is_yes(key: Key, mods: Mods) -> Bool { key is :char('y' | 'Y') and mods is :plain }

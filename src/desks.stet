@@ -15,8 +15,14 @@ type Version { poses: Sketches, pose_index: Size } where pose_index < poses.size
 // What a file can't hold.
 pub type Fault = blank_pose | divider(Row)
 
-// What the desk is telling the child, until the next key.
-pub type Message = nothing | fault(Fault)
+// What the desk is telling the child until the next key, or is asking.
+pub type Message =
+  | nothing
+  | fault(Fault)
+  | naming(typed: Text)
+  | replacing(name: Text)
+  | saved
+  | failed(name: Text, reason: Text)
 
 pub type Desk {
   pub readonly name: Text,
@@ -141,6 +147,10 @@ pub fn Desk.text(self) -> Text {
 // The table gets what loading the file would give, so the two can't differ. Call `check` first.
 pub fn Desk.character(self) -> Character {
   Character.new(@name, drawings.read_poses(@text())) catch _ { panic("the drawing was checked") }
+}
+
+pub fn Desk.mark_saved(edit self, name: Str) {
+  (@name, @kept, @message) = (name, @character().poses, :saved)
 }
 
 // The only fault that a drawing can be opened with is a new one's blank pose, which is no loss.

@@ -156,6 +156,8 @@ pub data Extent { columns: Size, rows: Size }
 
 pub fn Character.extent(self) -> Extent { Extent { columns: @columns, rows: @rows } }
 
+pub fn Character.rename(edit self, name: Str) { @name = name }
+
 // The widest left margin that every pose has.
 fn shared_margin(poses: Poses) -> Size {
   claim every pose in poses {

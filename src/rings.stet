@@ -19,6 +19,8 @@ pub type Ring {
 
 pub fn Ring.new(character: Character, count: FigureCount) -> Ring { Ring { character, count } }
 
+pub fn Ring.rename(edit self, name: Str) { @character.rename(name) }
+
 // Returns an index into the character's poses, which repeat around the ring.
 pub fn Ring.pose_of(self, figure: Figure) -> Size {
   claim result < @character.poses.size and (figure - result) % @character.poses.size == 0

@@ -1,0 +1,246 @@
+import cli
+import file_details
+import system { FakeDisk, FakeEnv }
+import extra/tui { Frame }
+import ./loading
+import ./paints
+import ./players { Child, backspace, ctrl_n, ctrl_s, ctrl_z, escape, left, right, up }
+import ./screens
+
+with Env = FakeEnv.new(), Fs, Disk, FileInfo, FileControl = FakeDisk.new()
+
+data Arguments { files: List<cli.File> }
+
+Arguments is cli.Cli { files as "FILE" }
+
+fn started_with(file: Str) -> Child {
+  Env.arguments = [file]
+  arguments = cli.read<Arguments>("strobe") catch _ { panic("the name is good") }
+  Child.new(loading.load(arguments.files))
+}
+
+fn file(name: Str) -> Text? { Fs.files.get(name).map(bytes => bytes.utf8_lossy()) }
+
+// Whatever name is offered is rubbed out first.
+fn save_as(name: Str) -> Text { "{ctrl_s}{backspace.repeat(20)}{name}\r" }
+
+fn Child.quits_without_asking(edit self) -> Bool {
+  @press("q")
+  @session.has_quit()
+}
+
+test "a new character is saved, goes on the outer ring, and loads back" {
+  var child = Child.new()
+  before = copy child.app.turntable
+  child.press("d\\o/\r |{ctrl_n}{up}{left}{left}_o_{ctrl_s}sam\r")
+  expect child.sees("Saved as sam.txt") and Fs.files.keys() == ["sam.txt"]
+  expect file("sam.txt") == "\\o/\n |\nnext\n_o_\n |\n"
+
+  child.press(escape)
+  after = copy child.app.turntable
+  expect child.frame().text().lines()[0].contains("12 × sam") and child.sees("Walks in place")
+  expect after.rings[1..] == before.rings[1..] and after.strobe == before.strobe
+  expect after.layout == before.layout and after.angle == before.angle
+  child.press("c")
+  expect child.sees("12 × walker")
+  child.press("cccc")
+  expect child.sees("12 × sam") and child.quits_without_asking()
+  expect started_with("sam.txt").app.ring().character == after.rings[0].character
+}
+
+// Where the rim's cells and the strip's pointer are.
+fn rim_and_strip(screen: Frame) -> List<(Int, Int)> {
+  cells = screens.cells(screen).filter(cell => {
+    cell.color == paints.rim or cell.color == paints.rim_mark or cell.glyph == '▸'
+  })
+
+  cells.map(cell => (cell.column, cell.row))
+}
+
+test "a character that reaches the far corner resizes the table as its file would" {
+  var child = Child.new()
+  first = rim_and_strip(child.frame())
+  child.press("do{players.shift_left}{players.shift_up}")
+  expect child.marks() == [(1, 1, 'o')]
+  child.press(ctrl_n + players.shift_right.repeat(12) + players.shift_down.repeat(6))
+  child.press(save_as("far") + escape)
+  expect file("far.txt") == "o\nnext\n\n\n\n\n\n           o\n"
+
+  // A corner of so large a figure can cover a cell of the rim, so both need the same figures.
+  var restarted = started_with("far.txt")
+  restarted.press("+".repeat(12 - restarted.app.ring().count))
+  expect rim_and_strip(child.frame()) == rim_and_strip(restarted.frame())
+  expect rim_and_strip(child.frame()) != first
+}
+
+test "a file is only replaced on y, and a folder never is" {
+  Fs.files["sam.txt"] = ['x']
+  io.make_folders("box.txt")
+  var child = Child.new()
+  child.press("do{ctrl_s}../s am")
+  expect child.sees("save it as: sam")
+  child.press("\r")
+  expect child.sees("sam.txt already exists. Replace it?")
+  child.press(each("n", "\r", " ", "\x19", escape, ctrl_s, ctrl_z))
+  expect file("sam.txt") == "x" and not child.sees("Replace")
+
+  child.press("{ctrl_s}box\ry")
+  expect child.sees("Couldn't save box.txt: it's a folder.") and child.marks() == [(1, 1, 'o')]
+  child.press(escape)
+  expect child.sees("12 × unnamed") and not child.quits_without_asking()
+
+  child.press("ne{ctrl_s}sam\r" + each("y", "Y") + escape)
+  expect file("sam.txt") == "o\n" and Fs.files.keys() == ["sam.txt"]
+  expect child.sees("12 × sam") and child.quits_without_asking()
+}
+
+test "a character with a margin is shown as its file is, without it" {
+  var child = Child.new()
+  child.press("d🐸{left}x{right.repeat(9)}🐸")
+  expect child.marks() == [(1, 2, 'x')] and child.cursor() == (1, 12)
+  child.press(save_as("w") + escape)
+  expect file("w.txt") == " x\n" and child.app.ring().character.poses == [["x"]]
+  expect child.app.ring().character == started_with("w.txt").app.ring().character
+}
+
+test "a row that says next or a blank pose can't be saved, even as it was opened" {
+  var child = Child.new()
+  (keys, words) = each(("dNext\r", "Row 1 only says next"), ("d", "This pose is blank"))
+  child.press(keys + ctrl_s)
+  expect child.sees(words) and child.cursor().0 == 1 and not child.sees("save it as")
+}
+
+test "a name takes up to 20 of the right characters, with no dash first" {
+  var child = Child.new()
+  child.press("do{ctrl_s}\r{backspace}--é猫.\t{left}{ctrl_z}\r")
+  expect child.sees("save it as:") and Fs.files.is_empty()
+  child.press("_Q-9x{backspace}" + "z".repeat(30) + "\r")
+  expect Fs.files.keys() == ["_Q-9{"z".repeat(16)}.txt"] and child.marks() == [(1, 1, 'o')]
+}
+
+test "Esc cancels the name, and stays at the desk" {
+  var child = Child.new()
+  child.press("e")
+  before = child.frame()
+  child.press("{ctrl_s}x{escape}")
+  expect child.frame().runs() == before.runs() and child.frame().cursor == before.cursor
+  expect Fs.files.is_empty()
+}
+
+test "the character's name is offered if it qualifies, except unnamed" {
+  (name, saved) = each(
+    ("cat", "cat2"),
+    ("unnamed", "2"),
+    ("my cat", "2"),
+    ("cat.v2", "2"),
+    ("-cat", "2"),
+    ("abcdefghijklmnopqrstu", "2"),
+  )
+  Fs.files["club/{name}.txt"] = ['o']
+  var child = started_with("club/{name}.txt")
+  child.press("e{ctrl_s}2\r")
+  expect file("{saved}.txt") == "o\n" and file("club/{name}.txt") == "o"
+}
+
+test "saving an unchanged character renames it in every ring, and moves nothing" {
+  var child = Child.new()
+  child.press("\tcccnn")
+  before = child.app.turntable.rings.map(ring => ring.watched)
+  child.press("e" + save_as("bob") + escape)
+  expect child.sees("12 × bob") and child.sees("10 × bob")
+  expect child.app.turntable.rings.map(ring => ring.watched) == before
+  child.press("cccc")
+  expect child.sees("10 × bob") and child.quits_without_asking()
+}
+
+test "q asks about a character that has changed since it was saved, even back to how it came" {
+  var child = Child.new()
+  child.press("e!" + save_as("bob") + each("!", ctrl_z, "{escape}e?") + escape)
+  expect not child.quits_without_asking() and child.sees("Not saved: bob")
+}
+
+test "a failed save says why, and leaves the drawing and the old file whole" {
+  Fs.files["sam.txt"] = ['x']
+  var child = Child.new()
+  child.press("do" + save_as("sam"))
+  if each(true, false) { Fs.free_bytes = 0 } else { Fs.denied = ["sam.txt"] }
+  child.press("y")
+  reason = if Fs.free_bytes == 0 { system.FsError.full } else { :denied }
+  expect child.sees("Couldn't save sam.txt: {reason}.") and child.marks() == [(1, 1, 'o')]
+  expect file("sam.txt") == "x" and Fs.files.keys() == ["sam.txt"]
+  child.press(escape)
+  expect child.sees("12 × unnamed") and not child.quits_without_asking()
+}
+
+test "wherever the disk fails, no file is left in part, and only a whole save is called saved" {
+  had: Text? = each(none, "x")
+  if had is some(text) { Fs.files["sam.txt"] = copy text.bytes }
+  var child = Child.new()
+  Fs.failing_changes = [each(0..12)]
+  child.press("do" + save_as("sam"))
+  if child.sees("Replace it?") { child.press("y") }
+
+  is_saved = child.sees("Saved as sam.txt")
+  expect is_saved != child.sees("Couldn't save sam.txt")
+  expect file("sam.txt") == "o\n" or (file("sam.txt") == had and not is_saved)
+  expect Fs.files.keys().all(name => name == "sam.txt")
+  child.press(escape)
+  expect child.quits_without_asking() == is_saved
+}
+
+test "a file that appears while the name is being typed is asked about" {
+  var child = Child.new(), other = Child.new()
+  child.press("da{ctrl_s}sam")
+  other.press("db{ctrl_s}sam\r")
+  child.press("\r")
+  expect child.sees("Replace it?") and file("sam.txt") == "b\n"
+}
+
+test "a link isn't saved through" {
+  had: Text? = each(none, "x")
+  if had is some(text) { Fs.files["diary"] = copy text.bytes }
+  file_details.make_symlink("diary", "sam.txt")
+  var child = Child.new()
+  child.press("do" + save_as("sam") + "y")
+  expect child.sees("Couldn't save sam.txt") and file("diary") == had
+}
+
+table Stroke | keys: Str {
+  letter     | "o"
+  space      | " "
+  hard_space | "\u{a0}"
+  wide       | "🐸"
+  half_flag  | "🇫"
+  accent     | "\u{301}"
+  divider    | "\rnext"
+  enter      | "\r"
+  back       | left
+  rub_out    | backspace
+  slide_on   | players.shift_right
+  slide_down | players.shift_down
+  add_pose   | ctrl_n
+  next_pose  | "\t"
+  undo       | ctrl_z
+}
+
+test "whatever is saved loads back as the table shows it, with every mark that the desk had" (
+  strokes: List<Stroke>,
+) {
+  var child = Child.new()
+  child.press("d!" + strokes.map(stroke => stroke.keys).join("") + ctrl_s)
+  if child.sees("is blank") or child.sees("only says next") { return }
+
+  child.press("sam\r")
+  desk = copy child.app.desk else panic("it's still open")
+  child.press(escape)
+  loaded = copy started_with("sam.txt").app.ring().character
+  expect child.app.ring().character == loaded and child.quits_without_asking()
+
+  // A file drops rows at the bottom that have only no-break spaces, so those aren't compared.
+  drawn = desk.poses.map(pose => pose.marks.filter(mark => not mark.glyph.is_blank()))
+  reopened =
+    Desk.of(loaded, none, 0).poses.map(pose => pose.marks.filter(mark => not mark.glyph.is_blank()))
+  shift = drawn[0][0].column - reopened[0][0].column
+  expect reopened.map(marks => marks.map(mark => (mark.row, mark.column + shift, mark.glyph)))
+    == drawn.map(marks => marks.map(mark => (mark.row, Int(mark.column), mark.glyph)))
+}
