@@ -22,11 +22,11 @@ const keys = [
   ("PgUp PgDn", "the same, in big steps", "c", "swap the character"),
   ("r", "reverse the spin", "1 2 3", "how many rings"),
   ("Space", "pause or play", "m", "match the ring"),
+  ("e", "edit the character", "d", "draw a new character"),
   ("n", "just one flash", "q", "quit"),
 ]
 
 pub fn show(looks: Looks) {
-  ui.label("")
   ui.label("Clay Figures Under a Strobe: how it works", style: paints.key)
   ui.text(how_it_works(looks))
   ui.label("")

@@ -205,6 +205,30 @@ test "a link isn't saved through" {
   expect child.sees("Couldn't save sam.txt") and file("diary") == had
 }
 
+test "every word of the desk and its questions fits a window that the toy accepts" {
+  long_name = "w".repeat(20)
+  var child = Child.new([], (each(74, 75, 80, 200), each(20, 21, 60)))
+  for (keys, last_words) in [
+    ("d{ctrl_s}", "delete it with Ctrl-D."),
+    ("next{escape}", "Change that row."),
+    ("!" + ctrl_n.repeat(23) + right.repeat(12), "has marks."),
+    (ctrl_s + long_name, "Esc cancels."),
+    ("\r", "Saved as {long_name}.txt."),
+    ("!{ctrl_s}\r", "any other key to go back."),
+    ("y", "{system.FsError.full}."),
+  ] {
+    if keys == "y" { Fs.free_bytes = 0 }
+    child.press(keys)
+    said = child.frame().text().words().list().join(" ")
+    expect said.contains(last_words)
+      and said.contains("try it on the table")
+      and not said.contains("…")
+  }
+
+  child.press("{escape}q")
+  expect child.sees("any other key to go back.") and child.sees(long_name) and not child.sees("…")
+}
+
 table Stroke | keys: Str {
   letter     | "o"
   space      | " "

@@ -17,6 +17,10 @@ const min_rows = 20
 // In a narrower window than this, the line of dials leaves out the word "spin".
 const full_dials_columns = 79
 
+// In narrower windows than these, the line of keys has shorter words, and then has e and d as one.
+const full_keys_columns = 89
+const both_drawing_keys_columns = 80
+
 // This runs again after every key or timer, so the state only changes inside a handler.
 pub fn show(edit app: App) {
   // **Held views.** The table only turns at the strobe's beat, or when n asks for one flash.
@@ -72,7 +76,7 @@ fn show_toy(app: App, columns: Size) {
   })
 
   dials_line(app, columns)
-  keys_line(app)
+  keys_line(app, columns)
 }
 
 fn show_quit_question(app: App) {
@@ -142,23 +146,30 @@ fn dials_line(app: App, columns: Size) {
   ])
 }
 
-fn keys_line(app: App) {
-  key_line(paints.faint, [
+fn keys_line(app: App, columns: Size) {
+  is_wide = columns >= full_keys_columns
+  var keys: List<(Text, Text)> = [
     ("Tab", "ring"),
-    ("c", "character"),
+    ("c", if is_wide { "character" } else { "swap" }),
     ("m", "match"),
     ("Space", if app.is_paused { "play " } else { "pause" }),
-    ("n", "one flash"),
-    ("?", "help"),
-    ("q", "quit"),
-  ])
+    ("n", if is_wide { "one flash" } else { "flash" }),
+  ]
+
+  if columns >= both_drawing_keys_columns {
+    keys.extend([("e", "edit"), ("d", "draw")])
+  } else {
+    keys.push(("e d", "draw"))
+  }
+
+  key_line(paints.faint, keys + [("?", "help"), ("q", "quit")])
 }
 
 fn key_line(style: Style, keys: [(Text, Text)]) {
   var runs = List<Run>()
   for (key, meaning) in keys {
-    runs.push(Run { text: " {key}", style: paints.key })
-    runs.push(Run { text: " {meaning} ", style })
+    runs.push(Run { text: if runs.is_empty() { " {key}" } else { "  {key}" }, style: paints.key })
+    runs.push(Run { text: " {meaning}", style })
   }
 
   ui.styled_text(runs, wraps: false)

@@ -145,3 +145,13 @@ test "the longest explanation is whole below poses of any height, in a window of
   expect tui.wrap([tui.Run { text: explanation }], 31).size == 6
   toy.expect_whole_words()
 }
+
+test "the main screen and the help offer drawing, in a window of any width" {
+  var toy = Toy.new([], (each(74..=92), 20))
+  screen = toy.press("").text()
+  expect screen.contains("e edit  d draw")
+    or (screen.contains("e d draw") and toy.press("").columns < 80)
+  expect not screen.contains("…") and screen.contains("q quit")
+  help = toy.press("?").text()
+  expect help.contains("edit the character") and help.contains("draw a new character")
+}
