@@ -4,6 +4,7 @@ import system { FakeDisk, FakeEnv, FakeLog, FakeStdin, FakeStdout }
 import unix { FakeTerminal }
 import extra/tui { Color, Frame, Style }
 import ./paints
+import ./players { ctrl_n, ctrl_s, ctrl_z, escape, right }
 import ./screens
 
 with Env = FakeEnv.new(),
@@ -341,4 +342,59 @@ test "what colors tell apart can be told apart with few or none, and no drawing 
     if original.color != paints.rim_mark { continue }
     expect cell.glyph is not '█' | '▀' | '▄' or not rim.has((cell.color, cell.look))
   }
+}
+
+// Pauses the program, and types each group of keys after the one before has been read.
+fn exit_code_after(groups: [Text]) -> u8 {
+  Stdin.after(10ms, " ")
+  for index, keys in groups { Stdin.after(200ms * (index + 1), keys) }
+  main()
+}
+
+test "q and y exit with 0, and write nothing" {
+  run_as_written()
+  expect exit_code_after(["\tccce{right}Q{escape}", "q", "n", "q", "y"]) == 0
+  expect last_screen().contains("aren't saved") and Fs.files.is_empty()
+}
+
+test "Ctrl-C quits at once from the desk and from every question" {
+  run_as_written()
+  Fs.files["a.txt"] = ['x']
+  keys = each("", ctrl_s, "{ctrl_s}a\r", escape)
+  expect exit_code_after(["do{keys}", if keys == escape { "q" } else { "" }, "\x03"]) == 130
+  expect Fs.files.keys() == ["a.txt"] and Fs.files["a.txt"] == ['x'] and Terminal.mode is :normal
+}
+
+test "keys that are typed ahead of a save aren't lost, and Ctrl-Z undoes" {
+  run_as_written()
+  expect exit_code_after(["dox{ctrl_z}{ctrl_s}a\r{ctrl_n}{ctrl_s}b\r{escape}", "q"]) == 0
+  expect Fs.files["a.txt"] == "o\n".bytes and Fs.files["ab.txt"] == "o\nnext\no\n".bytes
+}
+
+// The cells of the desk's grid on that kind of terminal, after these keys.
+fn grid_on(kind: Kind, keys: Text) -> List<screens.Cell> {
+  Env.vars = Map.of_pairs(kind.variables)
+  expect exit_code_after([keys, "\x03"]) == 130
+  players.grid_cells(last_frame())
+}
+
+test "on any terminal, the walker's one ghost can be seen, and doesn't look like a mark" {
+  run_as_written()
+  kind = each(Kind.all)
+  cells = grid_on(kind, "+-nne")
+  [ghost] = cells.filter(cell => cell.column == 1) else panic("only the ghost is in column 1")
+  marks = cells.filter(cell => cell.column > 1)
+  expect ghost.row == 2 and marks.size == 5 and marks.all(mark => mark.look != ghost.look)
+  if kind is :no_color | :dumb {
+    expect ghost.glyph == '░'
+  } else {
+    expect ghost.glyph == '(' and ghost.color != ghost.background
+    expect marks.all(mark => mark.color != ghost.color)
+  }
+}
+
+test "without colors, a ghost doesn't look like a mark even in a pose that's drawn with shades" {
+  run_as_written()
+  cells = grid_on(each(Kind.no_color, :dumb), "d░·o{ctrl_n}{players.backspace}")
+  expect cells.size == 3 and cells[..2].all(mark => mark.look != cells[2].look)
 }

@@ -1,5 +1,6 @@
 // Types into the built program, PROGRAM, on a terminal of its own, and checks what it draws.
 import exec
+import file_details
 import io
 import net
 import settings
@@ -61,4 +62,25 @@ fn main() {
     ("\x1b[C".repeat(26), "one turn in 1.0 s"),
     ("", "now #24"),
   ])
+
+  // The largest character is drawn by hand and saved. A terminal would stop at Ctrl-S or Ctrl-Z.
+  typed_pose = "############\r".repeat(6)
+  play("{program}", (74, 20), [
+    ("", "Walks in place"),
+    ("d{typed_pose}{"\x0e".repeat(23)}", "pose 24 of 24"),
+    ("!", "###########!"),
+    ("\x1a\x13wall\r", "wall.txt already exists"),
+    ("y", "Saved as wall.txt"),
+    ("\x1b", "12 × wall"),
+  ])
+
+  if io.read_text("wall.txt") != List.filled(24, copy pose).join("next\n") {
+    panic("it saved wrongly")
+  }
+
+  // The limits in package.stet mustn't refuse a link from the folder that the toy saves in.
+  io.make_folders("club")
+  io.rename("wall.txt", "club/wall.txt")
+  file_details.make_symlink("club/wall.txt", "linked.txt")
+  play("{program} linked.txt", (80, 24), [("", "24 × linked")])
 }
