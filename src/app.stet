@@ -29,12 +29,24 @@ pub type App {
   claim every method except [flash, flash_once] { @turntable.angle == old @turntable.angle }
 
   // **Still figures.** They only change when a child asks for other figures or rings, or draws.
-  claim every method except [add_figures, swap_character, set_ring_count, leave_desk] {
-    have_same_figures(@turntable.rings, old @turntable.rings)
-  }
+  claim every method except [
+    add_figures,
+    swap_character,
+    set_ring_count,
+    leave_desk,
+    keep_save,
+    put_on_table,
+  ] { have_same_figures(@turntable.rings, old @turntable.rings) }
 
   // Even then, the rings that weren't chosen stay as they are. A drawing may be on several.
-  claim every method except [flash, flash_once, set_ring_count, leave_desk] {
+  claim every method except [
+    flash,
+    flash_once,
+    set_ring_count,
+    leave_desk,
+    keep_save,
+    put_on_table,
+  ] {
     @turntable.rings.size == old @turntable.rings.size and every i, ring in @turntable.rings {
       i == old @selected or ring == (old @turntable.rings)[i]
     }
@@ -143,6 +155,36 @@ pub fn App.draw_new_character(edit self) { (@desk, @desk_index) = (Desk.blank(),
 
 // The desk stays open if it has a changed drawing that a file couldn't hold.
 pub fn App.leave_desk(edit self) {
+  // **Trying it.** The dials stay, and so do every ring's number of figures and the other rings.
+  claim @turntable.strobe == old @turntable.strobe and @is_paused == old @is_paused
+  claim @turntable.rings.size == old @turntable.rings.size and every i, ring in @turntable.rings {
+    ring.count == (old @turntable.rings)[i].count
+      and (@cast_indexes[i] == @desk_index or ring == (old @turntable.rings)[i])
+  }
+
+  // If the drawing is as it was opened, only a name may change. If not, its rings are set up
+  // afresh.
+  claim if old @desk is some(left) and @desk is none {
+    every i, ring in @turntable.rings {
+      if left.is_as_opened() {
+        ring.character.poses == (old @turntable.rings)[i].character.poses
+          and ring.watched == (old @turntable.rings)[i].watched
+      } else {
+        @cast_indexes[i] != @desk_index
+          or (ring.character == left.character() and ring.watched == 0)
+      }
+    }
+  }
+
+  // **No drawing lost.** A changed drawing joins the cast, and is no more saved than it was.
+  claim if old @desk is some(left) and @desk is none and not left.is_as_opened() {
+    @desk_index < @cast.size
+      and @cast[@desk_index] == Member { character: left.character(), kept: left.kept }
+  }
+
+  claim @cast.size >= old @cast.size
+    and every i, member in old @cast { i == old @desk_index or @cast[i] == member }
+
   edit desk = @desk else return
   if not desk.is_as_opened() {
     if not desk.check() { return }
@@ -178,8 +220,16 @@ fn App.put_on_table(edit self, member: Member) {
   @turntable.fit_to(@cast.map(each => each.character))
 }
 
+pub spec fn App.is_all_saved(self) -> Bool {
+  every index, member in @cast {
+    member.kept == member.character.poses or (@desk is not none and index == @desk_index)
+  } and if @desk is some(desk) { not desk.is_unsaved() }
+}
+
 // The characters that quitting would lose a drawing of. The desk speaks for the one that it has.
 pub fn App.unsaved_names(self) -> List<Text> {
+  claim result.is_empty() == @is_all_saved()
+
   var names = List<Text>()
   for index, member in @cast {
     if @desk is not none and index == @desk_index { continue }

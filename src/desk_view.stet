@@ -110,6 +110,11 @@ fn draw_ghost(edit frame: Frame, ghost: Sketch, pose: Sketch, looks: Looks) {
 
 // Returns true if the child asks to go back to the table.
 pub fn press(edit desk: Desk, key: Key, mods: Mods) -> Bool {
+  // **Only on y.** A file is replaced only at a yes to the question about that file.
+  claim before saving.save_over(_, name) {
+    old desk.message is :replacing(asked) and asked == name and key is :char('y' | 'Y')
+  }
+
   match replace(edit desk.message, :nothing) {
     :naming(typed) => press_in_name(edit desk, typed, key, mods)
     :replacing(name) => if is_yes(key, mods) { saving.save_over(edit desk, name) }
@@ -149,7 +154,11 @@ fn press_on_grid(edit desk: Desk, key: Key, mods: Mods) {
   }
 }
 
-pub fn is_yes(key: Key, mods: Mods) -> Bool { key is :char('y' | 'Y') and mods is :plain }
+pub fn is_yes(key: Key, mods: Mods) -> Bool {
+  claim result == ((key, mods) is (:char('y'), :plain) | (:char('Y'), :plain))
+
+  key is :char('y' | 'Y') and mods is :plain
+}
 
 // Some terminals send Ctrl-H for it.
 fn is_backspace(key: Key, mods: Mods) -> Bool {

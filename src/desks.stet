@@ -37,6 +37,17 @@ pub type Desk {
 }
   claim @pose_index < @poses.size
 
+  // **Back to opening.** With nothing left to undo, the drawing is as it was opened.
+  claim @opened == if @past.is_empty() { @poses } else { @past[0].poses }
+
+  claim every method except [mark_saved] { @kept == old @kept }
+
+  // Whatever changes the drawing can be undone in one step.
+  claim every method except [undo] {
+    @poses == old @poses
+      or (@past.size == old @past.size + 1 and @past[@past.size - 1].poses == old @poses)
+  }
+
 pub fn Desk.blank() -> Desk {
   poses: Sketches = [Frozen.of(Sketch.blank())]
   Desk { name: unnamed, poses, pose_index: 0, opened: poses }
@@ -117,6 +128,10 @@ fn Desk.remember(edit self) {
 }
 
 pub fn Desk.undo(edit self) {
+  claim if (old @past).last() is some(last) {
+    @poses == last.poses and @past == (old @past)[..old @past.size - 1]
+  }
+
   version = @past.pop() else return
   (@poses, @pose_index) = (version.poses, version.pose_index)
 }

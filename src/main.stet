@@ -7,8 +7,22 @@ import screen_io { ScreenIo }
 import terminal
 import extra/term_ui as ui
 import ./app { App }
+import ./desk_view
+import ./desks
 import ./loading
+import ./saving
 import ./view
+
+// **Nothing else is written.** Of these, only io.save can replace a file, and the one way to it is
+// past the desk's question.
+claim never uses files except [io.read, io.save_new, io.save]
+claim never uses io.read except [loading.load]
+claim never uses io.save_new except [saving.save_new]
+claim never uses io.save except [saving.save_over]
+claim never uses saving.save_over except [desk_view.press]
+
+// A drawing only counts as saved once it has been.
+claim never uses desks.Desk.mark_saved except [saving.save_new, saving.save_over]
 
 // Shows clay figures on a turntable, under a strobe. Each FILE holds small text drawings of a
 // character's poses, with a line that says "next" between them.

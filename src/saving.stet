@@ -25,6 +25,12 @@ pub fn ask_for_name(edit desk: Desk) {
 
 // Only the disk can say whether the name is free, in the same step as it's taken.
 pub fn save_new(edit desk: Desk, name: Str) {
+  claim before io.save_new(_, content, _) { content == (old desk).text().bytes }
+
+  // It only counts as saved once it's on the disk, and a failure leaves the drawing alone.
+  claim desk.poses == old desk.poses
+  claim desk.kept == old desk.kept or io.save_new returned _
+
   io.save_new("./{name}.txt", desk.text(), wait: longest_wait) catch e {
     desk.message = if e.reason is :exists { :replacing(name) } else { :failed(name, "{e.reason}") }
     return
@@ -34,6 +40,10 @@ pub fn save_new(edit desk: Desk, name: Str) {
 }
 
 pub fn save_over(edit desk: Desk, name: Str) {
+  claim before io.save(_, content, _) { content == (old desk).text().bytes }
+  claim desk.poses == old desk.poses
+  claim desk.kept == old desk.kept or io.save returned _
+
   io.save("./{name}.txt", desk.text()) catch e {
     desk.message = :failed(name, "{e.reason}")
     return

@@ -93,6 +93,17 @@ fn would_join(left: Str, right: Str) -> Bool {
 
 // Moves every mark, unless one would fall off.
 pub fn Sketch.slide(edit self, down: i8, right: i8) {
+  // **Nothing falls off.** Either all of the marks move together and stay on the grid, or none
+  // does.
+  claim @marks == old @marks
+    or (@marks.size == old @marks.size and every i, mark in @marks {
+      spec was = (old @marks)[i]
+      mark.glyph == was.glyph
+        and (mark.row, mark.column, mark.end)
+          == (was.row + down, was.column + right, was.end + right)
+        and mark.end <= 12
+    })
+
   is_room = @marks.all(mark => {
     0 <= mark.row + down < max_pose_rows
       and 0 <= mark.column + right

@@ -32,6 +32,18 @@ pub fn show(edit app: App) {
   // The beat is the flash interval, which the step and the strip's sums are worked out from.
   claim before ui.every(_, period) { period.ms() == old app.turntable.strobe.flash_ms }
 
+  // **A still table.** Nothing at the desk turns the table or moves the dials, nor does leaving it.
+  claim if old app.desk is not none {
+    app.turntable.angle == old app.turntable.angle
+      and app.turntable.strobe == old app.turntable.strobe
+  }
+
+  // **No drawing lost.** It only quits when all is saved, or at a yes to the question.
+  claim before ui.quit() {
+    (old app).is_all_saved()
+      or (old app.is_asking_to_quit and last desk_view.is_yes(_, _) returned true)
+  }
+
   var has_room = true
   ui.column(height: :fill, style: paints.plain, () => ui.with_size((columns, rows) => {
     has_room = columns >= min_columns and rows >= min_rows
