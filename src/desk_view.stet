@@ -51,6 +51,7 @@ pub fn show(desk: Desk, looks: Looks) {
     :nothing => if desk.poses.size > 1 {
       ui.text("The faint ghost shows where the pose before has marks.", style: paints.faint)
     }
+    :fault(:blank_pose) if desk.poses.size == 1 => say("This pose is blank. Draw something in it.")
     :fault(:blank_pose) =>
       say("This pose is blank. Draw something in it, or delete it with Ctrl-D.")
     :fault(:divider(row)) =>

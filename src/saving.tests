@@ -209,8 +209,9 @@ test "every word of the desk and its questions fits a window that the toy accept
   long_name = "w".repeat(20)
   var child = Child.new([], (each(74, 75, 80, 200), each(20, 21, 60)))
   for (keys, last_words) in [
-    ("d{ctrl_s}", "delete it with Ctrl-D."),
-    ("next{escape}", "Change that row."),
+    ("d{ctrl_s}", "Draw something in it."),
+    (ctrl_n + ctrl_s, "delete it with Ctrl-D."),
+    ("{ctrl_z}next{escape}", "Change that row."),
     ("!" + ctrl_n.repeat(23) + right.repeat(12), "has marks."),
     (ctrl_s + long_name, "Esc cancels."),
     ("\r", "Saved as {long_name}.txt."),
