@@ -13,7 +13,7 @@ pub const key = Style { color: :numbered(215), background: room, bold: true }
 pub const watched = Style { color: :numbered(226), background: room, bold: true }
 pub const next = Style { color: :numbered(51), background: room }
 pub const ink = Style { color: :numbered(231), background: room, bold: true }
-pub const ghost = Style { color: :numbered(242), background: room, dim: true }
+pub const ghost = Style { color: :numbered(246), background: room, dim: true }
 
 // What picks out the watched figure and the predicted ones. Both colorless looks are bold too,
 // since an underline alone doesn't show on a drawing of underscores.
