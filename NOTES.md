@@ -55,4 +55,5 @@
 - NAME.txt goes in the folder that the toy was started in, with the margin that the desk shows. If anything has that name, even from my own last save, the desk asks, and any key but `y` goes back to the drawing. So does a failed save, which says why and doesn't rename the character. A link is never saved over or through.
 - `q` asks if any character that `c` reaches differs from its last save, or from how it came if it has none. A shared margin is no difference. The question names those characters, and a toy that's playing plays on behind it.
 - Shift and Caps Lock don't matter for `e`, `d` or `y`. Ctrl-C always quits at once. Ctrl-Z doesn't suspend the toy at the desk or at a question.
+- Under 89 columns, the line of keys has shorter words, and under 80 it offers `e` and `d` together.
 - In a window that's too small, the desk can't be opened or drawn on. There `q` quits, as the screen says, and asks first if a drawing isn't saved, counting the one on the desk.

@@ -28,6 +28,7 @@ It needs a window of about 80 by 24, and large drawings look better in a larger 
 | Tab | Choose the next ring |
 | m | Match the dials to that ring, so that it turns exactly one gap at each flash |
 | c | Swap its character |
+| e, d | Edit its character at the drawing desk, or draw a new one |
 | 1 2 3 | Have that many rings |
 | r | Reverse the spin |
 | Space, n | Pause or play, and go on by one flash |
@@ -36,7 +37,27 @@ It needs a window of about 80 by 24, and large drawings look better in a larger 
 From the first screen, press `-` once and the walkers crawl backward. Press it five more times and
 they split apart. Then `m` has them walk in place again.
 
-## Drawing your own
+## Drawing at the desk
+Press `e` to change the chosen ring's character, or `d` to draw a new one. The table waits while you
+draw. Blank cells show a faint ghost of the pose before, which is drawn with ░ if there are no
+colors.
+
+| Key | What it does |
+|-|-|
+| Any character | Draw it at the cursor |
+| Arrows, Enter | Move the cursor, or go to the start of the next row |
+| Backspace | Move left and rub out |
+| Shift with an arrow | Slide the whole pose |
+| Tab, Shift-Tab | Go to the next pose, or the one before |
+| Ctrl-N, Ctrl-D | Add a copy of this pose, or delete it |
+| Ctrl-Z | Undo |
+| Ctrl-S | Save it as NAME.txt, in the folder that you started the toy in |
+| Esc | Try it on the table |
+
+The desk asks before it replaces a file, and `q` asks if a drawing isn't saved. Ctrl-C doesn't ask.
+To see a saved character another day, name its file, as in `tmp/main sam.txt`.
+
+## Drawing in a file
 Draw each pose in a text file, with a line that says `next` between them:
 
     \o/
@@ -63,8 +84,8 @@ For every spin, flash interval and number of figures:
 - A flash turns the table by exactly the flash interval over the time for one turn. Nothing else
   turns it, and it only turns at `n` or, unless it's paused, at a timer that's set to that interval.
 - Each figure keeps its place around its ring, however the table has turned. No flash or dial
-  changes a figure's pose. Changing one ring's character or figures, or the number of rings, leaves
-  the other rings with the same figures at the same angles.
+  changes a figure's pose. Swapping one ring's character, or changing its figures or the number of
+  rings, leaves the other rings with the same figures at the same angles.
 - The scene works from a list of every figure in every ring, each at its exact angle. The red mark
   is worked out from the table's angle too. In the order for drawing them, no other figure comes
   after the watched one.
@@ -83,6 +104,19 @@ All that's cut is blank space to the right and below, and one left margin for al
 margin is the least indent of any line that's drawn, and a character is only found too wide if a
 line is over 12 columns without it.
 
+At the desk:
+- Nothing turns the table or moves the dials, and nor does leaving.
+- Leaving keeps every ring's number of figures, and leaves alone the rings with other characters. If
+  the drawing is as it was opened, every ring keeps its poses and its watched figure. If not, the
+  rings with that character get what the file reader makes of the desk's text.
+- A save writes that same text, and doesn't change the drawing, even if it fails. A drawing is only
+  marked as saved once the write has succeeded. Files are written in no other way.
+- The only call that can replace a file is made at a `y` to the question about that name.
+- `q` only quits if every character matches the copy that's kept of how it came or was last saved,
+  or else at a `y` to its question. Keeping that copy up to date is only tested.
+- Each change can be undone in one step, and with nothing left to undo, the drawing is as it was
+  opened. A slide moves all of a pose's marks together, and keeps them on the grid, or moves none.
+
 ### Only tested
 The proofs stop at exact angles and lines of text. These are only tested:
 - The table's size, and how far each ring is from its middle.
@@ -93,6 +127,11 @@ The proofs stop at exact angles and lines of text. These are only tested:
 - Which key does what, and that the timer gives one flash at each beat.
 - Reading and grouping files, measuring a line's indent, which drawings are refused, and the file and
   line that are named.
+- What typing does to the grid, the cursor, the ghost, and which poses the desk refuses.
+- That the desk's text has each mark where it was drawn, and loads back from the disk.
+- Which names are taken, the file that each gives, and that a failed save leaves the old file whole.
+  If a disk fails at the very end of a save, the whole new file may be there, though the desk says
+  that it failed.
 
 src/play.tests presses generated keys, and compares the screen with a plain model after each step:
 every figure's cell, pose and color, the red mark, the strip's cards and the dials. It uses figures
@@ -100,12 +139,15 @@ of one cell in a window of 80 by 24. For other sizes of drawing and window, src/
 checks that changing one ring moves nothing else, and that no words are cut off. src/loading.tests
 loads generated drawings from anywhere on the page, and src/main.tests compares what terminals with
 256 colors, 16 and none are sent.
+src/drawing_play.tests compares the desk with a plain model in the same way, and src/saving.tests
+saves generated drawings and loads them back, and saves on a disk that fails at each step in turn.
 test/run.stet plays the built program on a real terminal.
 
 ### Checked at run time
 Each line of a drawing is tried on a spare screen as it's loaded, and refused if anything is left
-out. Whether your terminal agrees on the width of an emoji or an accent isn't checked. Indexes and
-arithmetic that the compiler couldn't show to be safe are checked as they run.
+out. So is each character that's typed at the desk. Whether your terminal agrees on the width of an
+emoji or an accent isn't checked. Indexes and arithmetic that the compiler couldn't show to be safe
+are checked as they run.
 
 ## The code
 | In src/ | What it has |
@@ -113,6 +155,7 @@ arithmetic that the compiler couldn't show to be safe are checked as they run.
 | turns, strobe | Exact fractions of a turn, and the two dials |
 | eye, rings, turntable | The prediction, the figures, and what a flash does |
 | drawings, loading, characters/ | The format of a drawing, reading files, and the built-in characters |
+| sketches, desks, saving | A pose as marks on a grid, the desk's cursor, poses and undo, and writing files |
 | app | The toy's state, and what a child can do to it |
 | scene, strip, words, help, paints | The table's picture, the side strip, its sentences, the help page and the colors |
-| view, main | The layout and keys, and the terminal |
+| view, desk_view, main | The layout and keys, the desk's own, and the terminal |
