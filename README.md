@@ -128,6 +128,7 @@ The proofs stop at exact angles and lines of text. These are only tested:
 - Reading and grouping files, measuring a line's indent, which drawings are refused, and the file and
   line that are named.
 - What typing does to the grid, the cursor, the ghost, and which poses the desk refuses.
+- The record of which rings have the character that is on the desk.
 - That the desk's text has each mark where it was drawn, and loads back from the disk.
 - Which names are taken, the file that each gives, and that a failed save leaves the old file whole.
   If a disk fails at the very end of a save, the whole new file may be there, though the desk says
