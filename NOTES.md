@@ -1,9 +1,7 @@
 # Notes
 
 ## Open questions
-- Should Backspace do anything in column 1? It "moves left, if it can, and blanks that cell", so for now it stays and blanks the cell that it's on.
-- Should Ctrl-Z move the cursor back too? The ticket only says that it shows the pose, so for now the cursor stays where it is.
-- If I say yes to saving one character over another's file, should `q` ask about the other? For now it doesn't, since that one still is as it came or was last saved.
+- What should `s` do at `q`'s question if NAME.txt is already there? That happens with yesterday's drawing.txt, with two unnamed characters, and whenever a character was loaded from the starting folder. The ticket says to save under that name, but rule 11 says that no file is replaced without a yes. So for now the old file stays, and the drawing goes in NAME-2.txt, or the next number that's free. Would you rather that it asked, as Ctrl-S does?
 
 ## Rules that must always hold
 1. A figure never changes its pose, and never leaves its place on the table.
@@ -18,6 +16,9 @@
 10. A character that I save loads back exactly as the table shows it.
 11. No file is replaced, and `q` loses no drawing, unless I say yes.
 12. Nothing that I do at the desk turns the table or moves the dials.
+13. Each `Saved` line names a file that loads as that character.
+14. Nothing is written unless I ask to save.
+15. The toy can only read the files that I name, and the folder that I started it in.
 
 ## Other rules
 - Drawings are text, in text files. Pictures such as PNGs aren't read.
@@ -46,14 +47,22 @@
 - `e` opens the chosen ring's character at the watched pose, without its shared margin, and `d` opens one blank pose, "unnamed". No flash happens at the desk, and the first one afterward comes a whole interval later.
 - Blank cells show a ghost of the pose before, or of the last for the first. With colors, an ASCII mark's ghost is that mark in gray. Any other ghost is a dim ░, or a dim · if this pose has a ░ of its own.
 - A typed character is ignored if it doesn't fit, is hidden, has no cell of its own, or would join up with what's beside it, as an accent, a skin tone or half a flag does. Such marks in a loaded character are kept whole. Pasted text is ignored.
+- Backspace in column 1 stays there, and blanks that cell.
 - Overwriting or blanking any cell of a wide mark blanks all of it. A no-break or wide space is a mark, but a pose that has only those is blank.
-- Undo goes back as far as opening, even past a save. A key that leaves the drawing as it was isn't a change. Undoing Ctrl-N shows the pose that was copied, and undoing Ctrl-D shows the one that comes back.
+- Undo goes back as far as opening, even past a save, and puts the cursor where it was just before that change. A key that leaves the drawing as it was isn't a change. Undoing Ctrl-N shows the pose that was copied, and undoing Ctrl-D shows the one that comes back.
 - A blank pose, or a row that only says `next`, stops a save, and stops Esc unless the drawing is as it was opened. The desk goes to the first, and for a row the cursor keeps its column.
 - Esc changes no ring if the drawing is as it was opened, though a name that it was saved under stays. A new character that's left blank is dropped. Otherwise each ring that has the character is set up afresh with as many figures. A new one goes on the chosen ring, and last among those that `c` reaches.
 - A file that's listed twice is two characters, and each is changed by itself.
 - A name has 1 to 20 English letters, digits, `-` or `_`, with no `-` first, and other keys are ignored. The character's name is offered if it qualifies and isn't "unnamed". Typing adds to it, and Backspace takes from its end.
 - NAME.txt goes in the folder that the toy was started in, with the margin that the desk shows. If anything has that name, even from my own last save, the desk asks, and any key but `y` goes back to the drawing. So does a failed save, which says why and doesn't rename the character. A link is never saved over or through.
-- `q` asks if any character that `c` reaches differs from its last save, or from how it came if it has none. A shared margin is no difference. The question names those characters, and a toy that's playing plays on behind it.
-- Shift and Caps Lock don't matter for `e`, `d` or `y`. Ctrl-C always quits at once. Ctrl-Z doesn't suspend the toy at the desk or at a question.
+- `q` asks if any character that `c` reaches differs from its last save, or from how it came if it has none. A shared margin is no difference, and nor is another character's being saved over its file. The question names those characters, and a toy that's playing plays on behind it.
+- Shift and Caps Lock don't matter for `e`, `d`, `s` or `y`. Ctrl-C always quits at once. Ctrl-Z doesn't suspend the toy at the desk, at a question or after a failed save.
 - Under 89 columns, the line of keys has shorter words, and under 80 it offers `e` and `d` together.
 - In a window that's too small, the desk can't be opened or drawn on. There `q` quits, as the screen says, and asks first if a drawing isn't saved, counting the one on the desk.
+
+### Saving on the way out
+- `s` at `q`'s question saves each character that it lists, in that order, as NAME.txt in the starting folder. One that's "unnamed", or whose name Ctrl-S wouldn't take, is saved as `drawing`. One that's on the desk comes last, with the margin that the desk shows.
+- If anything has that name, even a folder, a link or a file that this `s` wrote, it takes the first of NAME-2, NAME-3 and so on that's free. A long name loses its end, so that Ctrl-S would still take it.
+- The toy then exits with 0, and prints a line such as `Saved frog.txt` for each file that this `s` wrote.
+- At the first write that fails, it stops and says which file and why. The next key only goes back. Characters that were written count as saved and have their files' names, but get no `Saved` line, then or later.
+- A drawing on the desk with a blank pose, or a row that only says `next`, isn't written. It stops `s` as a failed write does, and the pose is named.
