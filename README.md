@@ -50,7 +50,7 @@ colors.
 | Shift with an arrow | Slide the whole pose |
 | Tab, Shift-Tab | Go to the next pose, or the one before |
 | Ctrl-N, Ctrl-D | Add a copy of this pose, or delete it |
-| Ctrl-Z | Undo |
+| Ctrl-Z | Undo, and put the cursor back |
 | Ctrl-S | Save it as NAME.txt, in the folder that you started the toy in |
 | Esc | Try it on the table |
 

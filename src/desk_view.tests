@@ -1,4 +1,4 @@
-import ./players { Child, backspace, ctrl_d, ctrl_n, ctrl_z, escape, left, right, up }
+import ./players { Child, backspace, ctrl_d, ctrl_n, ctrl_z, down, escape, left, right, up }
 
 test "e opens the watched pose over its ghost, and Esc after an undo changes nothing" {
   var child = Child.new()
@@ -13,6 +13,15 @@ test "e opens the watched pose over its ghost, and Esc after an undo changes not
   expect child.marks()[0] == (1, 1, 'q')
   child.press(ctrl_z + escape)
   expect child.frame().runs() == before and child.sees("now #3")
+}
+
+test "Ctrl-Z puts the cursor back where it was, so typing again leaves no gap" {
+  var child = Child.new()
+  abc = [(1, 1, 'a'), (1, 2, 'b'), (1, 3, 'c')]
+  child.press("dabX{ctrl_z}c")
+  expect child.marks() == abc
+  child.press(backspace + down + down + ctrl_z)
+  expect child.marks() == abc and child.cursor() == (1, 4)
 }
 
 test "a change shows in both rings that have the character" {

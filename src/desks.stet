@@ -10,7 +10,8 @@ pub const unnamed: Str = "unnamed"
 pub type Sketches = List<Frozen<Sketch>> where 1 <= it.size <= max_figures
 
 // How things were just before a change.
-type Version { poses: Sketches, pose_index: Size } where pose_index < poses.size
+type Version { poses: Sketches, pose_index: Size, row: Row, column: Column }
+  where pose_index < poses.size
 
 // What a file can't hold.
 pub type Fault = blank_pose | divider(Row)
@@ -42,10 +43,16 @@ pub type Desk {
 
   claim every method except [mark_saved] { @kept == old @kept }
 
-  // Whatever changes the drawing can be undone in one step.
+  // Whatever changes the drawing can be undone in one step, back to where the cursor was.
   claim every method except [undo] {
     @poses == old @poses
-      or (@past.size == old @past.size + 1 and @past[@past.size - 1].poses == old @poses)
+      or (@past.size == old @past.size + 1
+        and @past[@past.size - 1].value == Version {
+          poses: old @poses,
+          pose_index: old @pose_index,
+          row: old @row,
+          column: old @column,
+        })
   }
 
 pub fn Desk.blank() -> Desk {
@@ -90,10 +97,11 @@ pub fn Desk.type_char(edit self, char: Char) {
 }
 
 pub fn Desk.backspace(edit self) {
-  @move_cursor(0, -1)
+  column = max(@column - 1, 0)
   var pose = copy @pose()
-  pose.erase(@row, @column, @column + 1)
+  pose.erase(@row, column, column + 1)
   @redraw(pose)
+  @column = column
 }
 
 pub fn Desk.slide(edit self, down: i8, right: i8) {
@@ -103,6 +111,7 @@ pub fn Desk.slide(edit self, down: i8, right: i8) {
 }
 
 // A key that leaves the pose as it was isn't a change, so Ctrl-Z never seems to do nothing.
+// Call this before the key moves the cursor, since Ctrl-Z goes back to where that is now.
 fn Desk.redraw(edit self, take pose: Sketch) {
   if pose == @pose() { return }
   @remember()
@@ -124,16 +133,23 @@ pub fn Desk.delete_pose(edit self) {
 }
 
 fn Desk.remember(edit self) {
-  @past.push(Frozen.of(Version { poses: @poses, pose_index: @pose_index }))
+  @past.push(Frozen.of(Version {
+    poses: @poses,
+    pose_index: @pose_index,
+    row: @row,
+    column: @column,
+  }))
 }
 
 pub fn Desk.undo(edit self) {
   claim if (old @past).last() is some(last) {
-    @poses == last.poses and @past == (old @past)[..old @past.size - 1]
+    (@poses, @pose_index, @row, @column) == (last.poses, last.pose_index, last.row, last.column)
+      and @past == (old @past)[..old @past.size - 1]
   }
 
   version = @past.pop() else return
   (@poses, @pose_index) = (version.poses, version.pose_index)
+  (@row, @column) = (version.row, version.column)
 }
 
 fn fault_in(pose: Sketch) -> Fault? {

@@ -55,7 +55,7 @@ test "undo shows the pose that the change was in, and skips keys that changed no
   desk.undo()
   expect desk.drawn() == ["a", "x", "c"] and desk.pose_index == 2
   desk.undo()
-  expect desk.is_as_opened() and desk.pose_index == 1 and desk.column == 3
+  expect desk.is_as_opened() and desk.pose_index == 1 and desk.column == 0
 }
 
 test "undo goes all the way back to opening, however far that is" {

@@ -42,7 +42,7 @@ data Model {
   pose: Int = 0,
   row: Int = 0,
   column: Int = 0,
-  past: List<(List<Cells>, Int)> = [],
+  past: List<(List<Cells>, Int, Int, Int)> = [],
 }
 
 fn Model.blank_cell(edit self, column: Int) {
@@ -73,7 +73,7 @@ fn Model.slide(edit self, key: Key) {
 }
 
 fn Model.press(edit self, key: Key) {
-  before = (copy @poses, copy @pose)
+  before = (copy @poses, copy @pose, copy @row, copy @column)
   match key {
     :letter | :stroke | :space => @write(key.bytes.char_list())
     :wide => @write(['猫', tail])
@@ -99,7 +99,7 @@ fn Model.press(edit self, key: Key) {
       @pose = max(@pose - 1, 0)
     }
     :undo => {
-      if @past.pop() is some((poses, pose)) { (@poses, @pose) = (poses, pose) }
+      if @past.pop() is some(was) { (@poses, @pose, @row, @column) = was }
       return
     }
   }
