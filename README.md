@@ -20,6 +20,10 @@ It needs a window of about 80 by 24, and large drawings look better in a larger 
     tmp/main                    # walkers, frogs and sparks
     tmp/main examples/cat.txt   # a character from a file
 
+The toy can only read the files that you name and the folder that you start it in, and can only
+write .txt files in that folder. So a .txt file there that's a link leading out of the folder is
+refused. Name the file that it leads to instead, as in `tmp/main ../cat.txt`.
+
 | Key | What it does |
 |-|-|
 | ← → | Spin slower or faster, from 3.6 s to 0.1 s a turn |

@@ -19,10 +19,11 @@ fn wait_for(terminal: net.Conn, edit screen: tui.Pane, text: Str) {
 }
 
 // Starts the program, and types each group of keys once the one before it has had its effect.
-fn play(command: exec.Command, size: (u16, u16), steps: [(Str, Str)]) {
+fn play(command: exec.Command, size: (u16, u16), steps: [(Str, Str)], folder: Path = ".") {
   options = exec.Start {
     input: :terminal,
     output: :terminal,
+    folder,
     columns: size.0,
     rows: size.1,
     input_permit: exec.any_input(),
@@ -83,4 +84,13 @@ fn main() {
   io.rename("wall.txt", "club/wall.txt")
   file_details.make_symlink("club/wall.txt", "linked.txt")
   play("{program} linked.txt", (80, 24), [("", "24 × linked")])
+
+  // A file that's named may be outside the starting folder, but a link can't lead out to it.
+  io.save("cat.txt", "o")
+  play("{program} ../cat.txt", (80, 24), [("", "12 × cat")], folder: "club")
+  file_details.make_symlink("../cat.txt", "club/out.txt")
+  refused = exec.run("{program} out.txt", exec.Start { folder: "club" })
+  if refused.status is not :exited(1) or not refused.error.contains("access is denied") {
+    panic("it read through a link that leads out of its folder")
+  }
 }
