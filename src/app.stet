@@ -9,7 +9,7 @@ import ./turns { FigureCount }
 import ./turntable { Turntable, max_rings }
 
 // `kept` is how the character came or was last saved. A new one has none until it's saved.
-data Member { character: Character, kept: Poses? }
+pub data Member { character: Character, kept: Poses? }
 
 pub type App {
   pub readonly turntable: Turntable,
@@ -19,7 +19,7 @@ pub type App {
   pub is_asking_to_quit: Bool = false,
   pub looks: Looks = :colored,
   pub desk: Desk? = none,
-  cast: List<Member>,                   // the loaded characters, the built-in ones and the new ones
+  pub readonly cast: List<Member>,      // the loaded characters, the built-in ones and the new ones
   cast_indexes: [Size; 3] = [0, 1, 2],  // which of them each ring has, or had last
   desk_index: Size = 0,                 // which is on the desk, or the cast's size for a new one
 }
@@ -190,18 +190,18 @@ pub fn App.leave_desk(edit self) {
     if not desk.check() { return }
     @put_on_table(Member { character: desk.character(), kept: desk.kept })
   } else if @desk_index < @cast.size {
-    @keep_save(desk.name, desk.kept)
+    @keep_save(@desk_index, desk.name, desk.kept)
   }
 
   @desk = none
 }
 
-// The drawing is as it was opened, but it may have been saved under another name.
-fn App.keep_save(edit self, name: Str, kept: Poses?) {
-  @cast[@desk_index].character.rename(name)
-  @cast[@desk_index].kept = kept
+// The drawing stays as it is, but it may have been saved under another name.
+pub fn App.keep_save(edit self, cast_index: Size, name: Str, kept: Poses?) {
+  @cast[cast_index].character.rename(name)
+  @cast[cast_index].kept = kept
   for index, edit ring in @turntable.rings {
-    if @cast_indexes[index] == @desk_index { ring.rename(name) }
+    if @cast_indexes[index] == cast_index { ring.rename(name) }
   }
 }
 
@@ -226,16 +226,22 @@ pub spec fn App.is_all_saved(self) -> Bool {
   } and if @desk is some(desk) { not desk.is_unsaved() }
 }
 
-// The characters that quitting would lose a drawing of. The desk speaks for the one that it has.
+// The indexes of those in the cast that aren't saved. The desk speaks for the one that it has.
+pub fn App.unsaved_cast(self) -> List<Size> {
+  var indexes = List<Size>()
+  for index, member in @cast {
+    if @desk is not none and index == @desk_index { continue }
+    if member.kept != member.character.poses { indexes.push(index) }
+  }
+
+  indexes
+}
+
+// The characters that quitting would lose a drawing of.
 pub fn App.unsaved_names(self) -> List<Text> {
   claim result.is_empty() == @is_all_saved()
 
-  var names = List<Text>()
-  for index, member in @cast {
-    if @desk is not none and index == @desk_index { continue }
-    if member.kept != member.character.poses { names.push(member.character.name) }
-  }
-
+  var names = @unsaved_cast().map(index => copy @cast[index].character.name)
   if @desk is some(desk) and desk.is_unsaved() { names.push(desk.name) }
   names
 }

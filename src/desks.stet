@@ -158,22 +158,25 @@ fn fault_in(pose: Sketch) -> Fault? {
   :divider(try lines.find_where(line => drawings.is_divider(line)))
 }
 
-// Returns whether a file can hold the drawing. If not, it goes to the first fault and names it.
-pub fn Desk.check(edit self) -> Bool {
+// The index of the first pose that a file can't hold, and why.
+pub fn Desk.first_fault(self) -> (Size, Fault)? {
   for pose_index, pose in @poses {
-    fault = fault_in(pose.value) else continue
-    (@pose_index, @message) = (pose_index, :fault(fault))
-    if fault is :divider(row) { @row = row }
-    return false
+    if fault_in(pose.value) is some(fault) { return (pose_index, fault) }
   }
 
-  true
+  none
+}
+
+// Returns whether a file can hold the drawing. If not, it goes to the first fault and names it.
+pub fn Desk.check(edit self) -> Bool {
+  (pose_index, fault) = @first_fault() else return true
+  (@pose_index, @message) = (pose_index, :fault(fault))
+  if fault is :divider(row) { @row = row }
+  false
 }
 
 // The drawing as a file has it.
-pub fn Desk.text(self) -> Text {
-  @poses.map(pose => pose.lines().join("\n") + "\n").join("next\n")
-}
+pub fn Desk.text(self) -> Text { drawings.write_poses(@poses.map(pose => pose.lines())) }
 
 // The table gets what loading the file would give, so the two can't differ. Call `check` first.
 pub fn Desk.character(self) -> Character {
@@ -186,6 +189,6 @@ pub fn Desk.mark_saved(edit self, name: Str) {
 
 // The only fault that a drawing can be opened with is a new one's blank pose, which is no loss.
 pub fn Desk.is_unsaved(self) -> Bool {
-  if @poses.any(pose => fault_in(pose.value) is not none) { return not @is_as_opened() }
+  if @first_fault() is not none { return not @is_as_opened() }
   @kept != @character().poses
 }

@@ -76,6 +76,11 @@ pub fn read_poses(text: Str) -> Poses {
   poses
 }
 
+// The poses as a file has them.
+pub fn write_poses(poses: [List<Text>]) -> Text {
+  poses.map(pose => pose.join("\n") + "\n").join("next\n")
+}
+
 // The number of the line on which each pose begins.
 pub fn first_line_numbers(text: Str) -> List<Int> {
   var numbers: List<Int> = [1]

@@ -17,12 +17,18 @@ import ./view
 // past the desk's question.
 claim never uses files except [io.read, io.save_new, io.save]
 claim never uses io.read except [loading.load]
-claim never uses io.save_new except [saving.save_new]
+claim never uses io.save_new except [saving.save_new, saving.save_under_free_name]
 claim never uses io.save except [saving.save_over]
 claim never uses saving.save_over except [desk_view.press]
 
 // A drawing only counts as saved once it has been.
-claim never uses desks.Desk.mark_saved except [saving.save_new, saving.save_over]
+claim never uses desks.Desk.mark_saved except [
+  saving.save_new,
+  saving.save_over,
+  saving.save_open_desk,
+]
+
+claim never uses app.App.keep_save except [app.App.leave_desk, saving.save_member]
 
 // Shows clay figures on a turntable, under a strobe. Each FILE holds small text drawings of a
 // character's poses, with a line that says "next" between them.

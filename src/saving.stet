@@ -1,6 +1,8 @@
-// Saves the desk's drawing as NAME.txt, in the folder that the toy was started in.
+// Saves drawings as NAME.txt, in the folder that the toy was started in.
 import io
+import ./app { App }
 import ./desks { Desk }
+import ./drawings
 
 const max_name_size = 20
 
@@ -16,11 +18,12 @@ pub fn is_name(text: Str) -> Bool {
 expect ["a", "Sam_2-b", "_", "unnamed", "x".repeat(20)].all(text => is_name(text))
 expect not ["", "-a", "a b", "a.b", "../a", "é", "x".repeat(21)].any(text => is_name(text))
 
+fn is_own_name(name: Str) -> Bool { is_name(name) and name != desks.unnamed }
+
 // A drawing that a file can't hold is refused before any name is typed.
 pub fn ask_for_name(edit desk: Desk) {
   if not desk.check() { return }
-  is_offered = is_name(desk.name) and desk.name != desks.unnamed
-  desk.message = :naming(if is_offered { desk.name } else { "" })
+  desk.message = :naming(if is_own_name(desk.name) { desk.name } else { "" })
 }
 
 // Only the disk can say whether the name is free, in the same step as it's taken.
@@ -51,3 +54,65 @@ pub fn save_over(edit desk: Desk, name: Str) {
 
   desk.mark_saved(name)
 }
+
+pub data NotSaved { name: Text, reason: Text }
+
+// Saves each character that quitting would lose, and returns the names that their files got. If one
+// fails, those before it stay saved.
+pub fn save_all(edit app: App) -> List<Text> {
+  var names = List<Text>()
+  for index in app.unsaved_cast() { names.push(save_member(edit app, index)) }
+  if edit app.desk is some(desk) and desk.is_unsaved() { names.push(save_open_desk(edit desk)) }
+  names
+}
+
+fn save_member(edit app: App, index: Size) -> Text {
+  character = app.cast[index].character
+  name = save_under_free_name(usual_name(character.name), drawings.write_poses(character.poses))
+  app.keep_save(index, name, character.poses)
+  name
+}
+
+// In a window that's too small, q can be pressed before the drawing has been checked.
+fn save_open_desk(edit desk: Desk) -> Text {
+  if desk.first_fault() is some((pose_index, fault)) {
+    reason = match fault {
+      :blank_pose => "pose {pose_index + 1} is blank"
+      :divider(row) => "row {row + 1} of pose {pose_index + 1} only says next"
+    }
+
+    fail NotSaved { name: usual_name(desk.name), reason }
+  }
+
+  name = save_under_free_name(usual_name(desk.name), desk.text())
+  desk.mark_saved(name)
+  name
+}
+
+fn usual_name(name: Str) -> Text {
+  if is_own_name(name) { name } else { "drawing" }
+}
+
+// Nobody has said yes to replacing a file, so a name that's taken gets a number.
+fn save_under_free_name(usual: Str, text: Str) -> Text {
+  var number = 1
+  loop {
+    name = numbered(usual, number)
+    io.save_new("./{name}.txt", text, wait: longest_wait) catch e {
+      if e.reason is not :exists { fail NotSaved { name, reason: "{e.reason}" } }
+      number += 1
+      continue
+    }
+
+    return name
+  }
+}
+
+// A long name loses its end, so that Ctrl-S would still take it.
+fn numbered(name: Str, number: Int) -> Text {
+  ending = if number == 1 { "" } else { "-{number}" }
+  name.first_bytes(max_name_size - ending.size) + ending
+}
+
+expect [1, 2, 10].map(number => numbered("sam", number)) == ["sam", "sam-2", "sam-10"]
+expect numbered("x".repeat(20), 10) == "x".repeat(17) + "-10"

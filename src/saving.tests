@@ -269,3 +269,66 @@ test "whatever is saved loads back as the table shows it, with every mark that t
   expect reopened.map(marks => marks.map(mark => (mark.row, mark.column + shift, mark.glyph)))
     == drawn.map(marks => marks.map(mark => (mark.row, Int(mark.column), mark.glyph)))
 }
+
+test "saving all uses each character's own name if Ctrl-S would take it, and drawing if not" {
+  (name, saved) = each(
+    ("cat", "cat"),
+    ("abcdefghijklmnopqrst", "abcdefghijklmnopqrst"),
+    ("abcdefghijklmnopqrstu", "drawing"),
+    ("unnamed", "drawing"),
+    ("my cat", "drawing"),
+    ("-cat", "drawing"),
+  )
+  Fs.files["club/{name}.txt"] = copy "a\nnext\nb\n".bytes
+  var child = started_with("club/{name}.txt")
+  child.press("+-ex{escape}")
+  expect save_all(edit child.app) == [saved] and Fs.files.size == 2
+  expect file("{saved}.txt") == "x\nnext\nb\n" and file("club/{name}.txt") == "a\nnext\nb\n"
+  expect child.sees("12 × {saved[..3]}") and child.quits_without_asking()
+}
+
+test "saving all replaces nothing, whatever has the name" {
+  Fs.files["diary"] = ['x']
+  match each(0..4) {
+    0 => Fs.files["drawing.txt"] = ['x']
+    1 => io.make_folders("drawing.txt")
+    2 => file_details.make_symlink("diary", "drawing.txt")
+    else => file_details.make_symlink("nothing", "drawing.txt")
+  }
+
+  before = copy Fs.files
+  var child = Child.new()
+  child.press("do{escape}")
+  expect save_all(edit child.app) == ["drawing-2"] and file("drawing-2.txt") == "o\n"
+  expect Fs.files.size == before.size + 1 and before.all((name, bytes) => Fs.files[name] == bytes)
+}
+
+test "saving all gives characters with one name a file each, even if the disk ignores case" {
+  Fs.ignores_case = true
+  Fs.files["Drawing-2.txt"] = ['x']
+  var child = Child.new()
+  child.press("da{escape}db{escape}dc")
+  expect save_all(edit child.app) == ["drawing", "drawing-3", "drawing-4"]
+  expect ["drawing", "Drawing-2", "drawing-3", "drawing-4"].map(name => file("{name}.txt"))
+    == ["a\n", "x", "b\n", "c\n"]
+}
+
+test "saving all writes the desk's drawing last, and not the table's older one" {
+  var child = Child.new()
+  child.press("e!{escape}da{escape}ce?")
+  expect save_all(edit child.app) == ["drawing", "walker"] and Fs.files.size == 2
+  expect file("walker.txt") is some(text) and text.starts_with("?")
+}
+
+test "saving all stops at a drawing on the desk that a file can't hold" {
+  (keys, reason) = each(
+    ("do{ctrl_n}{backspace}", "pose 2 is blank"),
+    ("do\rNext", "row 2 of pose 1 only says next"),
+  )
+  var child = Child.new()
+  child.press("e!{escape}{keys}")
+  desk = copy child.app.desk
+  expect save_all(edit child.app) fails NotSaved { name: "drawing", reason }
+  expect Fs.files.keys() == ["walker.txt"] and child.app.desk == desk
+  expect child.app.unsaved_names() == ["unnamed"]
+}
