@@ -11,12 +11,15 @@ import ./turntable { Turntable, max_rings }
 // `kept` is how the character came or was last saved. A new one has none until it's saved.
 pub data Member { character: Character, kept: Poses? }
 
+// How far leaving has got, since q found a drawing that isn't saved.
+pub type Quitting = no | asking | failed(name: Text, reason: Text) | saved(names: List<Text>)
+
 pub type App {
   pub readonly turntable: Turntable,
   pub readonly selected: Size = 0,  // the ring that the keys change
   pub readonly is_paused: Bool = false,
   pub is_showing_help: Bool = false,
-  pub is_asking_to_quit: Bool = false,
+  pub quitting: Quitting = :no,
   pub looks: Looks = :colored,
   pub desk: Desk? = none,
   pub readonly cast: List<Member>,      // the loaded characters, the built-in ones and the new ones

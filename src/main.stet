@@ -61,6 +61,10 @@ fn main() -> u8 {
     return io.report(1, "strobe: can't use the terminal: {e}")
   }
 
+  if app.quitting is :saved(names) {
+    for name in names { Console.print("Saved {name}.txt") }
+  }
+
   match ending {
     :quit => 0
     :interrupted => 130  // as a shell reports Ctrl-C

@@ -3,6 +3,7 @@ import sockets { FakeSignals }
 import system { FakeDisk, FakeEnv, FakeLog, FakeStdin, FakeStdout }
 import unix { FakeTerminal }
 import extra/tui { Color, Frame, Style }
+import ./drawings
 import ./paints
 import ./players { ctrl_n, ctrl_s, ctrl_z, escape, right }
 import ./screens
@@ -355,6 +356,60 @@ test "q and y exit with 0, and write nothing" {
   run_as_written()
   expect exit_code_after(["\tccce{right}Q{escape}", "q", "n", "q", "y"]) == 0
   expect last_screen().contains("aren't saved") and Fs.files.is_empty()
+}
+
+// What's left on the terminal once the program has given it back.
+fn left_on_terminal() -> Text {
+  var pane = tui.Pane.new(Terminal.columns, Terminal.rows, 0)
+  _ = pane.push(Stdout.out.replace("\n", "\r\n"))
+  pane.frame(0).text().trim()
+}
+
+test "q and s save each character, exit with 0, and leave a line for each file" {
+  run_as_written()
+  keys = each("s", "S", "ss", "sy", "s\x03")
+  expect exit_code_after(["\t+-ez{escape}", "\tdo{escape}", "q", keys]) == 0
+  expect left_on_terminal() == "Saved frog.txt\nSaved drawing.txt" and Terminal.mode is :normal
+  expect Fs.files.keys() == ["frog.txt", "drawing.txt"] and Fs.files["drawing.txt"] == "o\n".bytes
+  frog = Fs.files["frog.txt"].utf8_lossy()
+  expect frog.starts_with("z\n\n@..@\nnext\n") and drawings.read_poses(frog).size == 5
+}
+
+test "s saves a character that's on no ring" {
+  run_as_written()
+  expect exit_code_after(["do{escape}", "c", "q", "S"]) == 0
+  expect Fs.files.keys() == ["drawing.txt"] and left_on_terminal() == "Saved drawing.txt"
+}
+
+test "s saves a loaded character in the starting folder, and leaves the file that it came from" {
+  run_as_written()
+  (source, saved) =
+    each(("club/my cat.txt", "drawing.txt"), ("club/cat.txt", "cat.txt"), ("cat.txt", "cat-2.txt"))
+  Fs.files[source] = copy "a\nnext\nb\n".bytes
+  Env.arguments.push(source)
+  expect exit_code_after(["+-ex{escape}", "q", "s"]) == 0 and left_on_terminal() == "Saved {saved}"
+  expect Fs.files.keys() == [source, saved]
+  expect Fs.files[saved] == "x\nnext\nb\n".bytes and Fs.files[source] == "a\nnext\nb\n".bytes
+}
+
+test "s does nothing on the main screen, and only draws at the desk" {
+  run_as_written()
+  expect exit_code_after(if each(true, false) { ["s", "q"] } else { ["ds{escape}", "q", "y"] }) == 0
+  expect Fs.files.is_empty() and left_on_terminal() == ""
+}
+
+test "after a failed s, Ctrl-C still quits, and only what a later s writes gets a line" {
+  run_as_written()
+  Fs.denied = ["drawing.txt"]
+  (keys, exit_code, lines) = each(
+    ("\x03", 130, ""),
+    ("yqy", 0, ""),
+    ("ye{ctrl_s}sam\r", 0, ""),
+    ("ye{ctrl_s}sam\r!", 0, "Saved sam-2.txt"),
+  )
+  groups: List<Text> = ["\t+-ez{escape}", "\tdo{escape}", "qs", keys, escape, "qs"]
+  expect exit_code_after(groups) == exit_code and left_on_terminal() == lines
+  expect Fs.files.has("frog.txt") and not Fs.files.has("drawing.txt")
 }
 
 test "Ctrl-C quits at once from the desk and from every question" {

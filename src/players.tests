@@ -49,6 +49,11 @@ pub fn Child.wait(edit self, time: Duration) {
 
 pub fn Child.sees(edit self, words: Str) -> Bool { @frame().text().contains(words) }
 
+// As `sees`, but the words may be wrapped onto several lines.
+pub fn Child.says(edit self, words: Str) -> Bool {
+  @frame().text().words().list().join(" ").contains(words)
+}
+
 fn grid_corner(screen: Frame) -> (Int, Int) {
   corner =
     screens.cells(screen).first_where(cell => cell.glyph == '┌') else panic("there's no grid")

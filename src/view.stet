@@ -5,6 +5,7 @@ import ./app { App }
 import ./desk_view
 import ./help
 import ./paints
+import ./saving
 import ./scene
 import ./strip
 import ./turntable
@@ -41,13 +42,16 @@ pub fn show(edit app: App) {
   // **No drawing lost.** It only quits when all is saved, or at a yes to the question.
   claim before ui.quit() {
     (old app).is_all_saved()
-      or (old app.is_asking_to_quit and last desk_view.is_yes(_, _) returned true)
+      or last saving.save_all(_) returned _
+      or (old app.quitting is :asking and last desk_view.is_yes(_, _) returned true)
   }
 
   var has_room = true
   ui.column(height: :fill, style: paints.plain, () => ui.with_size((columns, rows) => {
     has_room = columns >= min_columns and rows >= min_rows
-    if app.is_asking_to_quit {
+    if app.quitting is :failed(name, reason) {
+      ui.column(width: :at_most(76), padding: (2, 0), () => show_failed_save(name, reason))
+    } else if app.quitting is :asking {
       ui.column(width: :at_most(76), padding: (2, 0), () => show_quit_question(app))
     } else if not has_room {
       ui.text("Please make the window bigger, to 80 by 24 or more. Press q to quit.")
@@ -64,11 +68,11 @@ pub fn show(edit app: App) {
   is_playing = not app.is_paused and app.desk is none
   if is_playing and ui.every("flash", app.turntable.strobe.interval()) { app.flash() }
 
-  if app.is_asking_to_quit { return handle_quit_answer(edit app) }
+  if app.quitting is not :no { return handle_quit_answer(edit app) }
   if app.desk is not none and has_room { return handle_desk_keys(edit app) }
 
   if is_typed("qQ") {
-    if app.unsaved_names().is_empty() { ui.quit() } else { app.is_asking_to_quit = true }
+    if app.unsaved_names().is_empty() { ui.quit() } else { app.quitting = :asking }
   }
 
   if app.desk is not none { return }
@@ -93,16 +97,37 @@ fn show_toy(app: App, columns: Size) {
 
 fn show_quit_question(app: App) {
   ui.label("")
-  ui.text("You have changes that aren't saved. Quit and lose them?", style: paints.key)
-  ui.text("Press y to quit, or any other key to go back.")
+  ui.text("You have changes that aren't saved.", style: paints.key)
+  ui.text("Press s to save them and quit, or y to quit and lose them.")
+  ui.text("Press any other key to go back.")
   ui.label("")
   ui.text("Not saved: {app.unsaved_names().join(", ")}", style: paints.faint)
 }
 
+fn show_failed_save(name: Str, reason: Str) {
+  ui.label("")
+  ui.text("Couldn't save {name}.txt: {reason}.", style: paints.key)
+  ui.text("Press any key to go back.")
+}
+
 fn handle_quit_answer(edit app: App) {
-  take_every_key((key, mods) => {
-    if desk_view.is_yes(key, mods) { ui.quit() } else { app.is_asking_to_quit = false }
+  take_every_key((key, mods) => match app.quitting {
+    :asking if desk_view.is_yes(key, mods) => ui.quit()
+    :asking if is_save(key, mods) => save_and_quit(edit app)
+    else => app.quitting = :no
   })
+}
+
+fn is_save(key: Key, mods: Mods) -> Bool { key is :char('s' | 'S') and mods is :plain }
+
+fn save_and_quit(edit app: App) {
+  names = saving.save_all(edit app) catch e {
+    app.quitting = :failed(e.name, e.reason)
+    return
+  }
+
+  app.quitting = :saved(names)
+  ui.quit()
 }
 
 fn handle_toy_keys(edit app: App) {
