@@ -1,6 +1,7 @@
 import cli
 import file_details
 import system { FakeDisk, FakeEnv }
+import tasks
 import extra/tui { Frame }
 import ./loading
 import ./paints
@@ -331,4 +332,85 @@ test "saving all stops at a drawing on the desk that a file can't hold" {
   expect save_all(edit child.app) fails NotSaved { name: "drawing", reason }
   expect Fs.files.keys() == ["walker.txt"] and child.app.desk == desk
   expect child.app.unsaved_names() == ["unnamed"]
+}
+
+// The characters that the files with these names load as.
+fn loaded_from(names: [Text]) -> List<drawings.Character> {
+  names.map(name => copy started_with("{name}.txt").app.ring().character)
+}
+
+table Visit | keys: Str {
+  draw      | "d"
+  change    | "e"
+  swap      | "ce"
+  next_ring | "\te"
+}
+
+type Strokes = List<Stroke> where it.size <= 8
+type Visits = List<(Visit, Strokes)> where 1 <= it.size <= 5
+
+test "each file that s names loads as its character, and nothing else is written or replaced" (
+  visits: Visits,
+  ends_at_desk: Bool,
+) {
+  for name in ["drawing", "drawing-3", "frog"] { Fs.files["{name}.txt"] = ['x'] }
+  before = copy Fs.files
+  var child = Child.new()
+  for index, (visit, strokes) in visits {
+    child.press(visit.keys + "!" + strokes.map(stroke => stroke.keys).join(""))
+    if ends_at_desk and index == visits.size - 1 { break }
+    child.press(escape)
+    if child.app.desk is not none { break }
+  }
+
+  child.session.resize((40, 10))
+  child.press("q")
+  expect Fs.files == before
+  if child.session.has_quit() { return }
+
+  var drawn = child.app.unsaved_cast().map(index => copy child.app.cast[index].character.poses)
+  if child.app.desk is some(desk) and desk.is_unsaved() {
+    if desk.first_fault() is not none {
+      child.press("s")
+      expect child.sees("Couldn't save") and Fs.files.size == before.size + drawn.size
+      return
+    }
+
+    drawn.push(desk.character().poses)
+  }
+
+  child.press("s")
+  :saved(names) = child.app.quitting else panic("it didn't save")
+  expect child.session.has_quit() and loaded_from(names).map(each => each.poses) == drawn
+  expect Fs.files.size == before.size + names.size
+  expect before.all((name, bytes) => Fs.files[name] == bytes)
+}
+
+test "wherever the disk fails during s, no file is left in part, and trying again loses nothing" {
+  Fs.files["drawing.txt"] = ['x']
+  var child = Child.new()
+  child.press("da{escape}db{escape}q")
+  Fs.failing_changes = [each(0..40)]
+  child.press("s")
+  expect child.session.has_quit() != child.sees("Couldn't save drawing")
+  Fs.failing_changes = []
+  if not child.session.has_quit() { child.press("nqs") }
+
+  expect child.session.has_quit() and file("drawing.txt") == "x"
+  expect Set.of(Fs.files.values().map(bytes => bytes.utf8_lossy())) == Set.of(["x", "a\n", "b\n"])
+  expect Fs.files.keys().all(name => name.starts_with("drawing") and name.ends_with(".txt"))
+  :saved(names) = child.app.quitting else panic("it didn't save")
+  expect loaded_from(names).map(each => each.poses[0][0]).join("") is "ab" | "b"
+}
+
+test "toys that save in one folder at the same time each get a file of their own" {
+  marks = ["a", "b", "c"]
+  names = simulate(only: [], () => tasks.map(marks, mark => {
+    var child = Child.new()
+    child.press("d{mark}{escape}")
+    save_all(edit child.app)
+  }))
+
+  expect names.map(saved => saved.map(name => file("{name}.txt") else ""))
+    == [["a\n"], ["b\n"], ["c\n"]]
 }

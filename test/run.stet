@@ -19,7 +19,14 @@ fn wait_for(terminal: net.Conn, edit screen: tui.Pane, text: Str) {
 }
 
 // Starts the program, and types each group of keys once the one before it has had its effect.
-fn play(command: exec.Command, size: (u16, u16), steps: [(Str, Str)], folder: Path = ".") {
+// Returns what's left on the terminal after `last_keys`.
+fn play(
+  command: exec.Command,
+  size: (u16, u16),
+  steps: [(Str, Str)],
+  folder: Path = ".",
+  last_keys: Str = "q",
+) -> Text {
   options = exec.Start {
     input: :terminal,
     output: :terminal,
@@ -37,16 +44,17 @@ fn play(command: exec.Command, size: (u16, u16), steps: [(Str, Str)], folder: Pa
     wait_for(terminal, edit screen, expected)
   }
 
-  terminal.add("q".bytes)
+  terminal.add(last_keys.bytes)
 
   // Read to the end, since it can't end while the terminal's buffer is full.
-  while tasks.limit_waits(10s, () => terminal.next()) is not none {}
+  while tasks.limit_waits(10s, () => terminal.next()) is some(output) { _ = screen.push(output) }
   if not exec.wait_for_end(child) is :exited(0) { panic("it didn't end cleanly") }
+  screen.frame(0).text().trim()
 }
 
 fn main() {
   program = settings.program("PROGRAM") else panic("PROGRAM isn't set")
-  play("{program}", (80, 24), [
+  _ = play("{program}", (80, 24), [
     ("", "Walks in place"),
     ("", "now #3"),
     ("-", "Crawls backward"),
@@ -57,7 +65,7 @@ fn main() {
   // Three full rings of the largest character, at the fastest flash, go through every pose.
   pose = "############\n".repeat(6)
   io.save("wall.txt", "{pose}next\n".repeat(24))
-  play("{program} wall.txt wall.txt wall.txt", (240, 70), [
+  _ = play("{program} wall.txt wall.txt wall.txt", (240, 70), [
     ("", "24 × wall"),
     ("\x1b[6~".repeat(3), "flash every 0.040 s"),
     ("\x1b[C".repeat(26), "one turn in 1.0 s"),
@@ -66,7 +74,7 @@ fn main() {
 
   // The largest character is drawn by hand and saved. A terminal would stop at Ctrl-S or Ctrl-Z.
   typed_pose = "############\r".repeat(6)
-  play("{program}", (74, 20), [
+  _ = play("{program}", (74, 20), [
     ("", "Walks in place"),
     ("d{typed_pose}{"\x0e".repeat(23)}", "pose 24 of 24"),
     ("!", "###########!"),
@@ -83,14 +91,36 @@ fn main() {
   io.make_folders("club")
   io.rename("wall.txt", "club/wall.txt")
   file_details.make_symlink("club/wall.txt", "linked.txt")
-  play("{program} linked.txt", (80, 24), [("", "24 × linked")])
+  _ = play("{program} linked.txt", (80, 24), [("", "24 × linked")])
 
   // A file that's named may be outside the starting folder, but a link can't lead out to it.
   io.save("cat.txt", "o")
-  play("{program} ../cat.txt", (80, 24), [("", "12 × cat")], folder: "club")
+  _ = play("{program} ../cat.txt", (80, 24), [("", "12 × cat")], folder: "club")
   file_details.make_symlink("../cat.txt", "club/out.txt")
   refused = exec.run("{program} out.txt", exec.Start { folder: "club" })
   if refused.status is not :exited(1) or not refused.error.contains("access is denied") {
     panic("it read through a link that leads out of its folder")
+  }
+
+  // Twelve of the largest characters are saved by s, past links that the limits won't follow.
+  file_details.make_symlink("../cat.txt", "club/drawing.txt")
+  drawings = ["a", "b", "c", "d", "e", "f", "g", "h", "i", "j", "k", "l"]
+  keys = drawings.map(mark => "d{typed_pose.replace("#", mark)}{"\x0e".repeat(23)}")
+  var steps: List<(Str, Str)> = [("", "Walks in place")]
+  for typed in keys {
+    steps.extend([(typed, "pose 24 of 24"), ("\x1b", "12 × unnamed")])
+  }
+
+  left = play("{program}", (74, 20), steps, folder: "club", last_keys: "qs")
+  if left.lines().size != drawings.size or io.read_text("cat.txt") != "o" {
+    panic("it left {left}")
+  }
+
+  for index, mark in drawings {
+    name = "drawing-{index + 2}.txt"
+    text = List.filled(24, pose.replace("#", mark)).join("next\n")
+    if left.lines()[index].trim() != "Saved {name}" or io.read_text("club/{name}") != text {
+      panic("it saved {name} wrongly, and left {left}")
+    }
   }
 }
