@@ -201,6 +201,12 @@ pub fn App.leave_desk(edit self) {
 
 // The drawing stays as it is, but it may have been saved under another name.
 pub fn App.keep_save(edit self, cast_index: Size, name: Str, kept: Poses?) {
+  claim @turntable.rings.size == old @turntable.rings.size and every i, ring in @turntable.rings {
+    spec was = (old @turntable.rings)[i]
+    (ring.character.poses, ring.count, ring.watched)
+      == (was.character.poses, was.count, was.watched)
+  }
+
   @cast[cast_index].character.rename(name)
   @cast[cast_index].kept = kept
   for index, edit ring in @turntable.rings {
@@ -223,14 +229,23 @@ fn App.put_on_table(edit self, member: Member) {
   @turntable.fit_to(@cast.map(each => each.character))
 }
 
+pub spec fn App.is_saved_or_on_desk(self, index: Int) -> Bool {
+  if 0 <= index < @cast.size {
+    @cast[index].kept == @cast[index].character.poses
+      or (@desk is not none and index == @desk_index)
+  }
+}
+
 pub spec fn App.is_all_saved(self) -> Bool {
-  every index, member in @cast {
-    member.kept == member.character.poses or (@desk is not none and index == @desk_index)
-  } and if @desk is some(desk) { not desk.is_unsaved() }
+  every index in 0..@cast.size { @is_saved_or_on_desk(index) }
+    and if @desk is some(desk) { not desk.is_unsaved() }
 }
 
 // The indexes of those in the cast that aren't saved. The desk speaks for the one that it has.
 pub fn App.unsaved_cast(self) -> List<Size> {
+  claim every index in result { not @is_saved_or_on_desk(index) }
+  claim every index in 0..@cast.size { @is_saved_or_on_desk(index) or result.has(index) }
+
   var indexes = List<Size>()
   for index, member in @cast {
     if @desk is not none and index == @desk_index { continue }

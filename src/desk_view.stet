@@ -116,6 +116,11 @@ pub fn press(edit desk: Desk, key: Key, mods: Mods) -> Bool {
     old desk.message is :replacing(asked) and asked == name and key is :char('y' | 'Y')
   }
 
+  // **Only when asked.** A new file is only made at Enter, after a name has been asked for.
+  claim before saving.save_new(_, name) {
+    old desk.message is :naming(typed) and typed == name and key is :enter
+  }
+
   match replace(edit desk.message, :nothing) {
     :naming(typed) => press_in_name(edit desk, typed, key, mods)
     :replacing(name) => if is_yes(key, mods) { saving.save_over(edit desk, name) }

@@ -184,7 +184,10 @@ pub fn Desk.character(self) -> Character {
 }
 
 pub fn Desk.mark_saved(edit self, name: Str) {
-  (@name, @kept, @message) = (name, @character().poses, :saved)
+  claim if (old self).first_fault() is none { not @is_unsaved() }
+
+  (@name, @message) = (name, :saved)
+  @kept = @character().poses
 }
 
 // The only fault that a drawing can be opened with is a new one's blank pose, which is no loss.

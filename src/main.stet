@@ -21,6 +21,11 @@ claim never uses io.save_new except [saving.save_new, saving.save_under_free_nam
 claim never uses io.save except [saving.save_over]
 claim never uses saving.save_over except [desk_view.press]
 
+// **Only when asked.** Each way to a new file is past a key that asks for it.
+claim never uses saving.save_new except [desk_view.press]
+claim never uses saving.save_under_free_name except [saving.save_all]
+claim never uses saving.save_all except [view.show]
+
 // A drawing only counts as saved once it has been.
 claim never uses desks.Desk.mark_saved except [
   saving.save_new,

@@ -60,13 +60,49 @@ pub data NotSaved { name: Text, reason: Text }
 // Saves each character that quitting would lose, and returns the names that their files got. If one
 // fails, those before it stay saved.
 pub fn save_all(edit app: App) -> List<Text> {
+  // **Nothing left out.** It saves as many as the question listed, and then none is left to lose.
+  claim if succeeds { app.is_all_saved() }
+  claim if succeeds {
+    if (old app).unsaved_names() returns listed { result.size == listed.size }
+  }
+
+  // Even if it fails, it changes no drawing.
+  claim app.cast.size == old app.cast.size
+    and every i, member in app.cast { member.character.poses == (old app.cast)[i].character.poses }
+  claim app.desk?.poses == old app.desk?.poses
+
   var names = List<Text>()
-  for index in app.unsaved_cast() { names.push(save_member(edit app, index)) }
+  unsaved = app.unsaved_cast()
+  for at, index in unsaved {
+    invariant names.size == at and app.desk == old app.desk
+    invariant every i in 0..app.cast.size {
+      app.is_saved_or_on_desk(i) or any later in at..unsaved.size { unsaved[later] == i }
+    }
+
+    names.push(save_member(edit app, index))
+  }
+
   if edit app.desk is some(desk) and desk.is_unsaved() { names.push(save_open_desk(edit desk)) }
   names
 }
 
 fn save_member(edit app: App, index: Size) -> Text {
+  require index < app.cast.size
+
+  claim before save_under_free_name(_, text) {
+    text == drawings.write_poses((old app.cast)[index].character.poses)
+  }
+
+  claim if succeeds {
+    last save_under_free_name(_, _) returned name and name == result
+  }
+
+  claim if fails { app.cast == old app.cast }
+  claim if succeeds { app.is_saved_or_on_desk(index) }
+  claim every i in 0..app.cast.size {
+    if (old app).is_saved_or_on_desk(i) { app.is_saved_or_on_desk(i) }
+  }
+
   character = app.cast[index].character
   name = save_under_free_name(usual_name(character.name), drawings.write_poses(character.poses))
   app.keep_save(index, name, character.poses)
@@ -75,6 +111,16 @@ fn save_member(edit app: App, index: Size) -> Text {
 
 // In a window that's too small, q can be pressed before the drawing has been checked.
 fn save_open_desk(edit desk: Desk) -> Text {
+  claim before save_under_free_name(_, text) {
+    (old desk).first_fault() is none and text == (old desk).text()
+  }
+
+  claim if succeeds {
+    last save_under_free_name(_, _) returned name and name == result
+  }
+
+  claim if fails { desk.kept == old desk.kept } else { not desk.is_unsaved() }
+
   if desk.first_fault() is some((pose_index, fault)) {
     reason = match fault {
       :blank_pose => "pose {pose_index + 1} is blank"
@@ -95,6 +141,9 @@ fn usual_name(name: Str) -> Text {
 
 // Nobody has said yes to replacing a file, so a name that's taken gets a number.
 fn save_under_free_name(usual: Str, text: Str) -> Text {
+  claim before io.save_new(_, content, _) { content == text.bytes }
+  claim if succeeds { last io.save_new(_, _, _) returned _ }
+
   var number = 1
   loop {
     name = numbered(usual, number)

@@ -46,6 +46,11 @@ pub fn show(edit app: App) {
       or (old app.quitting is :asking and last desk_view.is_yes(_, _) returned true)
   }
 
+  // **Only when asked.** Everything is only saved at an s to that question.
+  claim before saving.save_all(_) {
+    old app.quitting is :asking and last is_save(_, _) returned true
+  }
+
   var has_room = true
   ui.column(height: :fill, style: paints.plain, () => ui.with_size((columns, rows) => {
     has_room = columns >= min_columns and rows >= min_rows
@@ -118,7 +123,11 @@ fn handle_quit_answer(edit app: App) {
   })
 }
 
-fn is_save(key: Key, mods: Mods) -> Bool { key is :char('s' | 'S') and mods is :plain }
+fn is_save(key: Key, mods: Mods) -> Bool {
+  claim result == ((key, mods) is (:char('s'), :plain) | (:char('S'), :plain))
+
+  key is :char('s' | 'S') and mods is :plain
+}
 
 fn save_and_quit(edit app: App) {
   names = saving.save_all(edit app) catch e {
