@@ -134,6 +134,8 @@ proof fn lands_at_its_offset(ring: Ring, angle: Angle, step: Travel, places: Int
   spacing = gap(ring.count)
   figure = ring.figure_at(places)
   laps = (ring.watched + places).floor_div(ring.count)
+
+  // `laps` is how many of those turns there are.
   prove figure * spacing == ring.watched * spacing + places * spacing - laps * whole_turn
 
   before = ring.position(ring.watched, angle)

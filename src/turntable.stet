@@ -99,6 +99,8 @@ pub proof fn the_dials_decide_the_motion(dials: Strobe, count: FigureCount) {
 
   // The rest is the same share of a gap as `left_over` is of the time for one turn.
   prove rest * turn_ms == left_over * gap
+
+  // It is less than one gap, so it is the remainder of the step.
   prove 0 <= rest < gap
   prove dials.step().abs() % gap == rest
 }
