@@ -130,3 +130,16 @@ test "nothing is tried after a write that fails, and what was written has its fi
   child.press("n")
   expect child.sees("12 × drawing") and child.sees("10 × unnamed") and child.sees("6 × unnamed")
 }
+
+test "in the smallest window, the question's keys and a failure are whole however much is unsaved" {
+  name = "w".repeat(20)
+  var child = Child.new(List.filled(60, drawings.Character.new(name, [["o"]])), (74, 20))
+  child.press("e!{escape}c".repeat(60) + "q")
+  expect child.sees("aren't saved") and child.sees("Not saved: {name}")
+  expect child.says(
+    "save them and quit, or y to quit and lose them. Press any other key to go back."
+  )
+  Fs.free_bytes = 0
+  child.press("s")
+  expect child.says("Couldn't save {name}.txt: {system.FsError.full}. Press any key to go back.")
+}
