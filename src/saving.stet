@@ -89,6 +89,7 @@ pub fn save_all(edit app: App) -> List<Text> {
 fn save_member(edit app: App, index: Size) -> Text {
   require index < app.cast.size
 
+  // It's this character that's written, and only this one counts as saved, once it's on the disk.
   claim before save_under_free_name(_, text) {
     text == drawings.write_poses((old app.cast)[index].character.poses)
   }
@@ -98,6 +99,7 @@ fn save_member(edit app: App, index: Size) -> Text {
   }
 
   claim if fails { app.cast == old app.cast }
+  claim every i, member in old app.cast { i == index or app.cast.get(i) == member }
   claim if succeeds { app.is_saved_or_on_desk(index) }
   claim every i in 0..app.cast.size {
     if (old app).is_saved_or_on_desk(i) { app.is_saved_or_on_desk(i) }
