@@ -62,14 +62,14 @@ The desk asks before it replaces a file. To see a saved character another day, n
 `tmp/main sam.txt`.
 
 ## Going home
-If any drawings aren't saved, `q` lists them. Press `s` to save them all and quit, or `y` to quit and
-lose them. Ctrl-C doesn't ask.
+If any drawings aren't saved, `q` lists them. Press `s` to save them all and quit, or `y` to quit
+and lose them. Ctrl-C doesn't ask.
 
-`s` saves each as NAME.txt in the folder that you started the toy in, and leaves a line for it on the
-terminal, such as `Saved frog.txt`. One that's unnamed, or has a name that Ctrl-S wouldn't take, is
-saved as drawing.txt. It never replaces a file: if frog.txt is already there, even as the file that
-you loaded, the drawing goes in frog-2.txt, or the next number that's free. To replace a file, use
-Ctrl-S at the desk. If one can't be saved, the toy stays open, and says which and why.
+`s` saves each as NAME.txt in the folder that you started the toy in, and leaves a line for it on
+the terminal, such as `Saved frog.txt`. One that's unnamed, or has a name that Ctrl-S wouldn't take,
+is saved as drawing.txt. It never replaces a file: if frog.txt is already there, even as the file
+that you loaded, the drawing goes in frog-2.txt, or the next number that's free. To replace a file,
+use Ctrl-S at the desk. If one can't be saved, the toy stays open, and says which and why.
 
 ## Drawing in a file
 Draw each pose in a text file, with a line that says `next` between them:
@@ -123,18 +123,19 @@ At the desk, and on the way out:
 - Leaving keeps every ring's number of figures, and leaves alone the rings with other characters. If
   the drawing is as it was opened, every ring keeps its poses and its watched figure. If not, the
   rings with that character get what the file reader makes of the desk's text.
-- Ctrl-S writes that same text, and so does `s` for a drawing that's still on the desk. For any other
-  character, `s` writes the text that's made from its poses. No save changes a drawing, even if it
-  fails. A drawing is only marked as saved once the write has succeeded.
+- Ctrl-S writes that same text, and so does `s` for a drawing that's still on the desk. For any
+  other character, `s` writes the text that's made from its poses. No save changes a drawing, even
+  if it fails. A drawing is only marked as saved once the write has succeeded.
 - Files are only written at Enter after a name, at a `y` to replacing one, or at an `s` to `q`'s
   question.
 - If `s` succeeds, it has a file's name for as many characters as the question listed, and none is
   left unsaved.
 - The only call that can replace a file is made at a `y` to the question about that name.
 - `q` only quits if every character matches the copy that's kept of how it came or was last saved,
-  or after an `s` that succeeded, or at a `y` to its question. Keeping that copy up to date is only tested.
-- Each change can be undone in one step, which puts the cursor where it was just before. With nothing
-  left to undo, the drawing is as it was opened.
+  or after an `s` that succeeded, or at a `y` to its question. Keeping that copy up to date is only
+  tested.
+- Each change can be undone in one step, which puts the cursor where it was just before. With
+  nothing left to undo, the drawing is as it was opened.
 - A slide moves all of a pose's marks together, and keeps them on the grid, or moves none.
 
 ### Only tested
@@ -150,7 +151,8 @@ The proofs stop at exact angles and lines of text. These are only tested:
 - What typing does to the grid, the cursor, the ghost, and which poses the desk refuses.
 - The record of which rings have the character that is on the desk.
 - That a saved text has each mark where it was drawn, and loads back from the disk.
-- The order in which `s` saves, and that each `Saved` line names a file that loads as that character.
+- The order in which `s` saves, and that each `Saved` line names a file that loads as that
+  character.
 - Which names are taken, the file that each gives, and that a failed save leaves the old file whole.
   If a disk fails at the very end of a save, the whole new file may be there, though the desk says
   that it failed. Trying `s` again then makes a second copy.
@@ -162,9 +164,9 @@ checks that changing one ring moves nothing else, and that no words are cut off.
 loads generated drawings from anywhere on the page, and src/main.tests compares what terminals with
 256 colors, 16 and none are sent.
 src/drawing_play.tests compares the desk with a plain model in the same way, and src/saving.tests
-saves generated drawings by Ctrl-S and by `s` and loads them back, saves on a disk that fails at each
-step in turn, and has several toys save in one folder at once.
-test/run.stet plays the built program on a real terminal, and tries the limits on what it can read.
+saves generated drawings by Ctrl-S and by `s` and loads them back, saves on a disk that fails at
+each step in turn, and has several toys save in one folder at once. test/run.stet plays the built
+program on a real terminal, and tries the limits on what it can read.
 
 ### Checked at run time
 Each line of a drawing is tried on a spare screen as it's loaded, and refused if anything is left
