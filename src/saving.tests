@@ -414,3 +414,10 @@ test "toys that save in one folder at the same time each get a file of their own
   expect names.map(saved => saved.map(name => file("{name}.txt") else ""))
     == [["a\n"], ["b\n"], ["c\n"]]
 }
+
+// This is the same race without the rest of the toy, so that many more orders can be tried.
+test "saves that want one name at the same time each get a file of their own" {
+  texts: List<Text> = ["a", "b", "c"]
+  names = simulate(only: [], () => tasks.map(texts, text => save_under_free_name("drawing", text)))
+  expect names.map(name => file("{name}.txt") else "") == texts
+}
