@@ -112,31 +112,37 @@ For every spin, flash interval and number of figures:
 - The prediction is ambiguous just when the nearest two are equally near, which is when the dials
   leave half a gap over. The strip's headline is "Splits! Direction: ambiguous" then, and only then.
 
-A line divides poses just when it says `next`, whatever its case and the spaces around it. If a
-drawing's text is accepted, each line between the dividers is kept in its own row of its own pose.
-All that's cut is blank space to the right and below, and one left margin for all the poses. That
-margin is the least indent of any line that's drawn, and a character is only found too wide if a
-line is over 12 columns without it.
+In a drawing's text:
+- A line divides poses just when it says `next`, whatever its case and the spaces around it.
+- If the text is accepted, each line between the dividers is kept in its own row of its own pose.
+  All that's cut is blank space to the right and below, and one left margin for all the poses.
+- That margin is the least indent of any line that's drawn, and a character is only found too wide
+  if a line is over 12 columns without it. Measuring an indent is only tested, so it isn't proved
+  that a drawing that fits is accepted wherever it's drawn. REVIEWS.md has one that's refused.
 
-At the desk, and on the way out:
-- Nothing turns the table or moves the dials, and nor does leaving.
-- Leaving keeps every ring's number of figures, and leaves alone the rings with other characters. If
-  the drawing is as it was opened, every ring keeps its poses and its watched figure. If not, the
-  rings with that character get what the file reader makes of the desk's text.
-- Ctrl-S writes that same text, and so does `s` for a drawing that's still on the desk. For any
-  other character, `s` writes the text that's made from its poses. No save changes a drawing, even
-  if it fails. A drawing is only marked as saved once the write has succeeded.
-- Files are only written at Enter after a name, at a `y` to replacing one, or at an `s` to `q`'s
-  question.
-- If `s` succeeds, it has a file's name for as many characters as the question listed, and none is
-  left unsaved.
-- The only call that can replace a file is made at a `y` to the question about that name.
-- `q` only quits if every character matches the copy that's kept of how it came or was last saved,
-  or after an `s` that succeeded, or at a `y` to its question. Keeping that copy up to date is only
-  tested.
+At the desk:
+- Nothing turns the table or moves the dials, and nor does leaving the desk.
+- Leaving the desk keeps every ring's number of figures, and leaves alone the rings with other
+  characters. If the drawing is as it was opened, every ring keeps its poses and its watched figure.
+  If not, the rings with that character get what loading the desk's drawing from a file would give.
 - Each change can be undone in one step, which puts the cursor where it was just before. With
   nothing left to undo, the drawing is as it was opened.
 - A slide moves all of a pose's marks together, and keeps them on the grid, or moves none.
+
+When you save or quit:
+- Files are only written at Enter after a name, at a `y` to replacing a file, or at an `s` to `q`'s
+  question. Only that `y` can replace a file.
+- Ctrl-S writes the drawing that's on the desk, and each file that `s` writes is made from the
+  character that it's saving.
+- No save changes a drawing, even if it fails. A save only marks a drawing as saved once its write
+  has succeeded.
+- If `s` succeeds, it has saved as many characters as the question listed, and none still counts as
+  unsaved.
+- `q` only quits if no drawing counts as unsaved, or after an `s` that succeeded, or at a `y` to its
+  question.
+
+Which drawings count as changed or unsaved is only tested, so it isn't proved that Esc keeps every
+change, or that `q` and `s` notice every one.
 
 ### Only tested
 The proofs stop at exact angles and lines of text. These are only tested:
@@ -146,16 +152,17 @@ The proofs stop at exact angles and lines of text. These are only tested:
 - How things look with 16 colors or none.
 - The strip's other words, its fractions, and that all the words fit the window.
 - Which key does what, and that the timer gives one flash at each beat.
-- Reading and grouping files, measuring a line's indent, which drawings are refused, and the file and
-  line that are named.
+- Reading and grouping files, which drawings are refused, and the file and line that are named.
 - What typing does to the grid, the cursor, the ghost, and which poses the desk refuses.
 - The record of which rings have the character that is on the desk.
 - That a saved text has each mark where it was drawn, and loads back from the disk.
 - The order in which `s` saves, and that each `Saved` line names a file that loads as that
   character.
-- Which names are taken, the file that each gives, and that a failed save leaves the old file whole.
-  If a disk fails at the very end of a save, the whole new file may be there, though the desk says
-  that it failed. Trying `s` again then makes a second copy.
+- Which names are allowed, and that a save goes to the file with that name, so that `y` replaces the
+  file that you were asked about.
+- That a failed save leaves the old file whole. If a disk fails at the very end of a save, the whole
+  new file may be there, though the toy says that it failed. Trying `s` again then makes a second
+  copy.
 
 src/play.tests presses generated keys, and compares the screen with a plain model after each step:
 every figure's cell, pose and color, the red mark, the strip's cards and the dials. It uses figures
