@@ -48,3 +48,64 @@ Each of these is as README.md or NOTES.md says, or they leave it open, but it co
   2 s. Making 10,000 changes at the desk took under 2 s, and so did undoing them.
 - **Not tried:** a disk that fails at the very end of a write, a file that's read-only to the user,
   and terminals other than tmux.
+
+## 2027-01-09, a second look, at 0235fc6
+I played the built program on a pseudo-terminal, and looked where the review above didn't: the
+table, the strip, timing, other terminals and the very end of a write. I found one small bug, and no
+panic. The code hasn't changed, so the bug above is still open too.
+
+### Bug: a slow terminal skips views, so the strip's prediction looks wrong
+Run this with Python after `stet build`. It presses no keys, takes the toy's output as fast as a
+115,200 baud line would, and prints the watched pose in every view that was sent.
+
+    import os, pty, re, time
+    pid, terminal = pty.fork()
+    if pid == 0: os.execve("tmp/main", ["main"], {"TERM": "xterm-256color"})
+    sent, end = b"", time.time() + 15
+    while time.time() < end:
+        part = os.read(terminal, 500)
+        sent += part
+        time.sleep(len(part) / 11520)
+    os.kill(pid, 9)
+    print(*re.findall(r"now #(\d)", sent.decode(errors="ignore")))
+
+- **Right answer:** `1 2 3 4 1 2 3 4` and so on, however slowly. NOTES.md says that "a slow terminal
+  slows the toy and never skips a view". By rules 2 and 4, the table moves one step from each view
+  to the next, and the pose that comes next is the one that the strip predicted.
+- **What it did:** `1 2 4 1 4 1 2 1 2 1 2 3 2 3 4 1 3`, which varies a little from run to run. The
+  walkers' poses come out of order, while the strip says "Poses in order."
+- **How far it goes:** the first screen skipped views at 25,000 bytes a second, and none at 30,000.
+  With a character of 24 poses, the table was seen to jump 5 to 7 steps at a time at 11,520. A fast
+  terminal that stops reading for 3 s skips views too. One that keeps up skipped none, even at 500
+  by 150 with a flash every 0.05 s.
+
+### For the owner to decide
+Each of these is as the tickets, README.md or NOTES.md say, or they leave it open.
+- **Backspace rubs out the wrong mark at the end of a row.** Type `abcdefghijkl` at the desk, and
+  press Backspace. The row becomes `abcdefghij l`, so the `k` goes and the `l` just typed stays.
+- **Trying a change can't be undone.** Draw `mine` and press Esc. Press `e`, type `xxxx`, and press
+  Esc and `e`. Ctrl-Z now does nothing, so an unsaved `mine` is gone for good.
+- **Poses can be left out with no word of it.** Press Tab twice, draw eight poses, and press Esc and
+  `m`. The ring has six figures, so poses 7 and 8 never show. The strip only speaks of a hiccup.
+- **"Poses jumbled" is said of poses that come in order, slowly.** Press `+` 11 times, `m`, and PgUp
+  6 times. The eye sees pose 1 six times, then pose 2 six times, then pose 3.
+- **Saving can split a character that came from several files.** Load a.txt, b.txt and c.txt, with
+  one pose each, and save over a.txt with Ctrl-S and `y`. It now has all three poses, so the same
+  command next time gives two characters.
+- **"Couldn't save" may have replaced the file.** If the disk fails at the very end of Ctrl-S and
+  `y`, the toy says that it couldn't save, but the old drawing is gone. README.md names this gap.
+
+### What else I tried
+- **The table and strip:** 12,000 random steps, in six window sizes, with figures up to 12 by 6 and
+  up to 24 poses. The motion and ties agreed with exact fractions that I worked out separately, and
+  so did the next pose in rings with whole sets of poses. Each predicted pose came next, and the
+  yellow figure of a loaded character was always whole.
+- **Timing:** the beat is true to the dial, even with keys held down, and the first flash after the
+  desk or a pause comes a whole interval later.
+- **Terminals:** starting with TERM unset, dumb, vt100, linux or xterm, with NO_COLOR, with no size,
+  and with input or output redirected. I also sent other terminals' key codes, mouse clicks, pastes
+  and bytes that aren't UTF-8, and tried Ctrl-Z with a resize before `fg`, and signals at the desk.
+- **Disks:** failing each sync, the lock and the rename, by `s` and by Ctrl-S; a kill during a save;
+  keys pressed during a slow save; and Ctrl-S over a hard link, a symbolic link, a folder and a pipe.
+- **Not tried:** a real slow line or terminal window, and a file that's read-only to the user, since
+  I ran as root.
