@@ -71,6 +71,16 @@ pub fn grid_cells(screen: Frame) -> List<screens.Cell> {
 // The row, column and glyph of each of this pose's marks.
 pub fn Child.marks(edit self) -> List<(Int, Int, Char)> { @cells_in(paints.ink.color) }
 
+// The marks in one row, which each have one column, with spaces between them.
+pub fn Child.row(edit self, row: Int) -> Text {
+  var line = ""
+  for (_, column, glyph) in @marks().filter(mark => mark.0 == row) {
+    line = line.pad_end(column - 1) + "{glyph}"
+  }
+
+  line
+}
+
 pub fn Child.ghosts(edit self) -> List<(Int, Int, Char)> { @cells_in(paints.ghost.color) }
 
 fn Child.cells_in(edit self, color: tui.Color) -> List<(Int, Int, Char)> {
