@@ -24,6 +24,7 @@ table Key    | bytes: Str          | rows: Int | columns: Int {
   add_pose   | players.ctrl_n      | 0         | 0
   drop_pose  | players.ctrl_d      | 0         | 0
   undo       | players.ctrl_z      | 0         | 0
+  try_it     | players.escape      | 0         | 0
   page_up    | "\x1b[5~"           | 0         | 0
 }
 
@@ -72,6 +73,23 @@ fn Model.slide(edit self, key: Key) {
   @poses[@pose] = moved
 }
 
+// Presses Esc, and opens the character again if that left the desk.
+fn Model.try_it(edit self) {
+  if @poses.find(blank) is some(pose) {
+    @pose = pose
+    return
+  }
+
+  while @poses.all(cells => cells.all(row => row[0] == ' ')) {
+    for pose in 0..@poses.size {
+      @pose = pose
+      @slide(:slide_left)
+    }
+  }
+
+  (@pose, @row, @column) = (0, 0, 0)
+}
+
 fn Model.press(edit self, key: Key) {
   before = (copy @poses, copy @pose, copy @row, copy @column)
   match key {
@@ -98,6 +116,7 @@ fn Model.press(edit self, key: Key) {
       _ = @poses.remove(@pose)
       @pose = max(@pose - 1, 0)
     }
+    :try_it => return @try_it()
     :undo => {
       if @past.pop() is some(was) { (@poses, @pose, @row, @column) = was }
       return
@@ -129,17 +148,25 @@ fn draw(steps: [(Key, Presses)]) {
   var child = Child.new(), model = Model { poses: [blank, blank, blank] }
   for pose, spark in ['+', 'x', '*'] { model.poses[pose][0][0] = spark }
   child.press("\t\t e")
-  turntable = copy child.app.turntable
+  first_turntable = copy child.app.turntable
   for (key, presses) in steps {
-    for _ in 0..presses { model.press(key) }
-    child.press(key.bytes.repeat(presses))
+    var turntable = copy child.app.turntable
+    for _ in 0..presses {
+      model.press(key)
+      child.press(key.bytes)
+      if key is :try_it and child.app.desk is none {
+        child.press("e")
+        turntable = child.app.turntable
+      }
+    }
+
     child.wait(1s)
     model.expect_screen(edit child)
     expect child.app.turntable == turntable
   }
 
   child.press(players.ctrl_z.repeat(model.past.size) + players.escape)
-  expect child.app.desk is none and child.app.turntable == turntable
+  expect child.app.desk is none and child.app.turntable == first_turntable
 }
 
 test "the desk agrees with the model, whatever is pressed" (steps: Steps) { draw(steps) }

@@ -1,7 +1,8 @@
 // Ctrl-Z, across several visits to the desk.
 import system { FakeDisk }
 import ./app { App }
-import ./players { Child, backspace, ctrl_s, ctrl_z, escape, shift_right }
+import ./drawings
+import ./players { Child, backspace, ctrl_d, ctrl_n, ctrl_s, ctrl_z, escape, shift_right }
 
 with Fs, Disk, FileInfo, FileControl = FakeDisk.new()
 
@@ -56,4 +57,100 @@ test "a visit that ends as it began changes no ring, but its changes can be undo
   expect child.app.desk is none and child.app.turntable == before
   child.press("ne{ctrl_z}")
   expect child.marks()[0] == (1, 1, '!') and child.sees("pose 2 of 4")
+}
+
+table Stroke | keys: Str {
+  letter     | "o"
+  wide       | "猫"
+  space      | " "
+  rub_out    | backspace
+  enter      | "\r"
+  slide_on   | shift_right
+  slide_down | players.shift_down
+  add_pose   | ctrl_n
+  drop_pose  | ctrl_d
+  next_pose  | "\t"
+  undo       | ctrl_z
+  save       | ""
+}
+
+// What's pressed at the table, ending with the key that opens the desk.
+table Opening    | keys: Str {
+  same           | "e"
+  after_a_flash  | "ne"
+  next_ring      | "\te"
+  next_character | "ce"
+  ring_back      | "13\te"
+  new            | "d"
+}
+
+type Strokes = List<Stroke> where it.size <= 8
+type Visits = List<(Opening, Strokes)> where it.size <= 6
+
+// Every pose on the desk, with its margin, and where the child is among them.
+data Sight { poses: List<List<Text>>, pose_index: Size, cursor: (Int, Int) }
+
+fn Child.sight(edit self) -> Sight {
+  cursor = @cursor()
+  desk = @app.desk else panic("the desk isn't open")
+  Sight { poses: desk.poses.map(pose => pose.lines()), pose_index: desk.pose_index, cursor }
+}
+
+// `trail` has what was seen just before each change to this character that hasn't been undone.
+fn Child.make(edit self, stroke: Stroke, edit trail: List<Sight>) {
+  before = @sight()
+  if stroke is :save {
+    @press(ctrl_s)
+    if @sees("save it as") { @press("{backspace.repeat(20)}{Fs.files.size}\r") }
+    return
+  }
+
+  @press(stroke.keys)
+  if stroke is :undo {
+    expect @sight() == (trail.pop() else before)
+  } else if @sight().poses != before.poses {
+    trail.push(before)
+  }
+}
+
+// Each character is known by its place in the cast, which `c` moves a ring along.
+test "every change to a character can be undone, and undoing touches no other" (visits: Visits) {
+  var child = Child.new(), trails = List.filled(4, List<Sight>()), on_ring = [0, 1, 2]
+  for (opening, strokes) in visits {
+    child.press(opening.keys)
+    edit index = on_ring[child.app.selected]
+    if opening is :next_character { index = (index + 1) % trails.size }
+    if opening is :new {
+      index = trails.size
+      trails.push([])
+    }
+
+    for stroke in strokes { child.make(stroke, edit trails[index]) }
+
+    // Blank poses are filled in, so that Esc works and a new character isn't dropped.
+    for _ in 0..child.sight().poses.size {
+      if child.marks().is_empty() { child.make(:letter, edit trails[index]) }
+      child.make(:next_pose, edit trails[index])
+    }
+
+    before = copy child.app.cast
+    child.press(escape)
+    expect child.app.desk is none
+    for i, member in before { expect i == index or child.app.cast[i] == member }
+  }
+
+  child.press("c".repeat(trails.size - on_ring[child.app.selected]))
+  for index, edit trail in trails {
+    child.press("e")
+    for _ in 0..=trail.size { child.make(:undo, edit trail) }
+
+    if drawings.built_in().get(index) is some(character) {
+      expect child.sight().poses.map(pose => pose.join("\n"))
+        == character.poses.map(pose => pose.join("\n"))
+    } else {
+      expect child.sight().poses == [[]]
+    }
+
+    child.press("o{escape}c")
+  }
 }
