@@ -1,7 +1,7 @@
 # Notes
 
 ## Open questions
-- What should `s` do at `q`'s question if NAME.txt is already there? That happens with yesterday's drawing.txt, with two unnamed characters, and whenever a character was loaded from the starting folder. The ticket says to save under that name, but rule 11 says that no file is replaced without a yes. So for now the old file stays, and the drawing goes in NAME-2.txt, or the next number that's free. Would you rather that it asked, as Ctrl-S does?
+None.
 
 ## Rules that must always hold
 1. A figure never changes its pose, and never leaves its place on the table.
@@ -19,6 +19,7 @@
 13. Each `Saved` line names a file that loads as that character.
 14. Nothing is written unless I ask to save.
 15. The toy can only read the files that I name, and the folder that I started it in.
+16. Until I quit, I can undo every change that I made to a character, and undoing never touches another character.
 
 ## Other rules
 - Drawings are text, in text files. Pictures such as PNGs aren't read.
@@ -49,9 +50,9 @@
 - A typed character is ignored if it doesn't fit, is hidden, has no cell of its own, or would join up with what's beside it, as an accent, a skin tone or half a flag does. Such marks in a loaded character are kept whole. Pasted text is ignored.
 - Backspace in column 1 stays there, and blanks that cell.
 - Overwriting or blanking any cell of a wide mark blanks all of it. A no-break or wide space is a mark, but a pose that has only those is blank.
-- Undo goes back as far as opening, even past a save, and puts the cursor where it was just before that change. A key that leaves the drawing as it was isn't a change. Undoing Ctrl-N shows the pose that was copied, and undoing Ctrl-D shows the one that comes back.
-- A blank pose, or a row that only says `next`, stops a save, and stops Esc unless the drawing is as it was opened. The desk goes to the first, and for a row the cursor keeps its column.
-- Esc changes no ring if the drawing is as it was opened, though a name that it was saved under stays. A new character that's left blank is dropped. Otherwise each ring that has the character is set up afresh with as many figures. A new one goes on the chosen ring, and last among those that `c` reaches.
+- Undo goes back through earlier visits, even past a save, as far as the character as it came, or a new one's blank pose. Each step shows the drawing, pose, cursor and margin as they were just before that change, so undoing a slide that the table cut off may not seem to move anything. It doesn't take back a name. A key that leaves the drawing as it was isn't a change. Undoing Ctrl-N shows the pose that was copied, and undoing Ctrl-D shows the one that comes back.
+- A blank pose, or a row that only says `next`, stops a save, and stops Esc unless the drawing is as this visit opened it. The desk goes to the first, and for a row the cursor keeps its column.
+- Esc changes no ring if the drawing is as this visit opened it, though a name that it was saved under stays, and so does what's left to undo. A new character that's left blank is dropped, with its changes, unless it has been on the table. Otherwise each ring that has the character is set up afresh with as many figures. A new one goes on the chosen ring, and last among those that `c` reaches.
 - A file that's listed twice is two characters, and each is changed by itself.
 - A name has 1 to 20 English letters, digits, `-` or `_`, with no `-` first, and other keys are ignored. The character's name is offered if it qualifies and isn't "unnamed". Typing adds to it, and Backspace takes from its end.
 - NAME.txt goes in the folder that the toy was started in, with the margin that the desk shows. If anything has that name, even from my own last save, the desk asks, and any key but `y` goes back to the drawing. So does a failed save, which says why and doesn't rename the character. A link is never saved over or through.

@@ -54,9 +54,12 @@ colors.
 | Shift with an arrow | Slide the whole pose |
 | Tab, Shift-Tab | Go to the next pose, or the one before |
 | Ctrl-N, Ctrl-D | Add a copy of this pose, or delete it |
-| Ctrl-Z | Undo, and put the cursor back |
+| Ctrl-Z | Undo, even from an earlier visit, and put the cursor back |
 | Ctrl-S | Save it as NAME.txt, in the folder that you started the toy in |
 | Esc | Try it on the table |
+
+Each character keeps its own changes to undo until you quit, so trying one on the table loses
+nothing.
 
 The desk asks before it replaces a file. To see a saved character another day, name its file, as in
 `tmp/main sam.txt`.
@@ -125,8 +128,10 @@ At the desk:
 - Leaving the desk keeps every ring's number of figures, and leaves alone the rings with other
   characters. If the drawing is as it was opened, every ring keeps its poses and its watched figure.
   If not, the rings with that character get what loading the desk's drawing from a file would give.
-- Each change can be undone in one step, which puts the cursor where it was just before. With
-  nothing left to undo, the drawing is as it was opened.
+- Each change can be undone in one step, which puts the cursor where it was just before. Nothing at
+  the desk but Ctrl-Z drops such a step, and nothing there alters the drawing that they lead back to.
+- A character on the table keeps the steps that it had on leaving the desk, and `e` brings them back.
+  Leaving the desk changes no other character, or its steps.
 - A slide moves all of a pose's marks together, and keeps them on the grid, or moves none.
 
 When you save or quit:
@@ -155,6 +160,7 @@ The proofs stop at exact angles and lines of text. These are only tested:
 - Reading and grouping files, which drawings are refused, and the file and line that are named.
 - What typing does to the grid, the cursor, the ghost, and which poses the desk refuses.
 - The record of which rings have the character that is on the desk.
+- That undoing every step of several visits gives the character as it came.
 - That a saved text has each mark where it was drawn, and loads back from the disk.
 - The order in which `s` saves, and that each `Saved` line names a file that loads as that
   character.
@@ -170,10 +176,11 @@ of one cell in a window of 80 by 24. For other sizes of drawing and window, src/
 checks that changing one ring moves nothing else, and that no words are cut off. src/loading.tests
 loads generated drawings from anywhere on the page, and src/main.tests compares what terminals with
 256 colors, 16 and none are sent.
-src/drawing_play.tests compares the desk with a plain model in the same way, and src/saving.tests
-saves generated drawings by Ctrl-S and by `s` and loads them back, saves on a disk that fails at
-each step in turn, and has several toys save in one folder at once. test/run.stet plays the built
-program on a real terminal, and tries the limits on what it can read.
+src/drawing_play.tests compares the desk with a plain model in the same way, and src/undoing.tests
+undoes generated visits to several characters. src/saving.tests saves generated drawings by Ctrl-S
+and by `s` and loads them back, saves on a disk that fails at each step in turn, and has several
+toys save in one folder at once. test/run.stet plays the built program on a real terminal, and tries
+the limits on what it can read.
 
 ### Checked at run time
 Each line of a drawing is tried on a spare screen as it's loaded, and refused if anything is left

@@ -1,5 +1,5 @@
 // The state of the toy, and what a child can do to it.
-import ./desks { Desk }
+import ./desks { Desk, Past }
 import ./drawings { Character, Poses }
 import ./eye
 import ./paints { Looks }
@@ -9,7 +9,8 @@ import ./turns { FigureCount }
 import ./turntable { Turntable, max_rings }
 
 // `kept` is how the character came or was last saved. A new one has none until it's saved.
-pub data Member { character: Character, kept: Poses? }
+// `past` is frozen, since every flash and key copies the whole app.
+pub data Member { character: Character, kept: Poses?, past: Frozen<Past> }
 
 // How far leaving has got, since q found a drawing that isn't saved.
 pub type Quitting = no | asking | failed(name: Text, reason: Text) | saved(names: List<Text>)
@@ -55,6 +56,11 @@ pub type App {
     }
   }
 
+  // Nothing else forgets a change, not even a save.
+  claim every method except [leave_desk, put_on_table] {
+    @cast.size == old @cast.size and every i, member in @cast { member.past == (old @cast)[i].past }
+  }
+
 // A figure's pose and its place on the table follow from just these.
 spec fn have_same_figures(rings: [Ring], others: [Ring]) -> Bool {
   rings.size == others.size and every i, ring in rings {
@@ -75,7 +81,7 @@ pub fn App.new(loaded: [Character]) -> App {
   rings = List.filled_by(ring_count, index => new_ring(cast[index], index))
   App {
     turntable: Turntable.new(Strobe {}.matched_to(rings[0].count), rings, cast),
-    cast: cast.map(character => Member { character, kept: character.poses }),
+    cast: cast.map(character => Member { character, kept: character.poses, past: Frozen.of([]) }),
   }
 }
 
@@ -150,8 +156,12 @@ pub fn App.set_ring_count(edit self, count: Size) {
 }
 
 pub fn App.edit_character(edit self) {
+  claim @desk is some(desk) and desk.past == @cast[@desk_index].past.value
+
   @desk_index = @cast_indexes[@selected]
-  @desk = Desk.of(@ring().character, @cast[@desk_index].kept, @ring().pose_of(@ring().watched))
+  member = @cast[@desk_index]
+  @desk =
+    Desk.of(@ring().character, member.kept, @ring().pose_of(@ring().watched), member.past.value)
 }
 
 pub fn App.draw_new_character(edit self) { (@desk, @desk_index) = (Desk.blank(), @cast.size) }
@@ -182,7 +192,13 @@ pub fn App.leave_desk(edit self) {
   // **No drawing lost.** A changed drawing joins the cast, and is no more saved than it was.
   claim if old @desk is some(left) and @desk is none and not left.is_as_opened() {
     @desk_index < @cast.size
-      and @cast[@desk_index] == Member { character: left.character(), kept: left.kept }
+      and @cast[@desk_index].character == left.character()
+      and @cast[@desk_index].kept == left.kept
+  }
+
+  // **No change forgotten.** Changed or not, the character takes along what's left to undo.
+  claim if old @desk is some(left) and @desk is none and @desk_index < @cast.size {
+    @cast[@desk_index].past.value == left.past
   }
 
   claim @cast.size >= old @cast.size
@@ -191,8 +207,13 @@ pub fn App.leave_desk(edit self) {
   edit desk = @desk else return
   if not desk.is_as_opened() {
     if not desk.check() { return }
-    @put_on_table(Member { character: desk.character(), kept: desk.kept })
+    @put_on_table(Member {
+      character: desk.character(),
+      kept: desk.kept,
+      past: Frozen.of(desk.past),
+    })
   } else if @desk_index < @cast.size {
+    @cast[@desk_index].past = Frozen.of(desk.past)
     @keep_save(@desk_index, desk.name, desk.kept)
   }
 

@@ -1,4 +1,4 @@
-// The drawing desk: one character's poses, a cursor, and the way back to how they were opened.
+// The drawing desk: one character's poses, a cursor, and the way back to how the character came.
 import ./drawings { Character, Poses, max_pose_columns, max_pose_rows }
 import ./sketches { Column, Row, Sketch }
 import ./turns { max_figures }
@@ -10,8 +10,11 @@ pub const unnamed: Str = "unnamed"
 pub type Sketches = List<Frozen<Sketch>> where 1 <= it.size <= max_figures
 
 // How things were just before a change.
-type Version { poses: Sketches, pose_index: Size, row: Row, column: Column }
+pub type Version { poses: Sketches, pose_index: Size, row: Row, column: Column }
   where pose_index < poses.size
+
+// A version for each change that can be undone, from this visit or an earlier one, oldest first.
+pub type Past = List<Frozen<Version>>
 
 // What a file can't hold.
 pub type Fault = blank_pose | divider(Row)
@@ -33,13 +36,16 @@ pub type Desk {
   pub readonly column: Column = 0,
   pub message: Message = :nothing,
   pub readonly kept: Poses? = none,  // as it came or was last saved
-  opened: Sketches,
-  past: List<Frozen<Version>> = [],
+  pub readonly past: Past = [],
+  opened: Sketches,  // as this visit found it
 }
   claim @pose_index < @poses.size
 
-  // **Back to opening.** With nothing left to undo, the drawing is as it was opened.
-  claim @opened == if @past.is_empty() { @poses } else { @past[0].poses }
+  // **All the way back.** Nothing alters where undoing ends, and only undoing drops a version.
+  claim every method { oldest(@past, @poses) == oldest(old @past, old @poses) }
+  claim every method except [undo] {
+    @past.size >= old @past.size and @past[..old @past.size] == old @past
+  }
 
   claim every method except [mark_saved] { @kept == old @kept }
 
@@ -55,16 +61,21 @@ pub type Desk {
         })
   }
 
+// The drawing once there's nothing left to undo.
+spec fn oldest(past: Past, poses: Sketches) -> Sketches {
+  if past.is_empty() { poses } else { past[0].poses }
+}
+
 pub fn Desk.blank() -> Desk {
   poses: Sketches = [Frozen.of(Sketch.blank())]
   Desk { name: unnamed, poses, pose_index: 0, opened: poses }
 }
 
-pub fn Desk.of(character: Character, kept: Poses?, pose_index: Size) -> Desk {
+pub fn Desk.of(character: Character, kept: Poses?, pose_index: Size, past: Past = []) -> Desk {
   require pose_index < character.poses.size
 
   poses: Sketches = character.poses.map(pose => Frozen.of(Sketch.of(pose)))
-  Desk { name: character.name, poses, pose_index, kept, opened: poses }
+  Desk { name: character.name, poses, pose_index, kept, past, opened: poses }
 }
 
 pub fn Desk.pose(self) -> read Sketch { @poses[@pose_index].value }
