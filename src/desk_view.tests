@@ -99,3 +99,20 @@ test "in a window that's too small, the desk can't be opened or drawn on" {
   child.session.resize((74, 20))
   expect child.marks() == [(1, 1, 'o')]
 }
+
+test "Backspace rubs out the mark that was just typed in column 12, and otherwise the one before" {
+  var child = Child.new()
+  child.press("dabcdefghijkl{backspace}")
+  expect child.row(1) == "abcdefghijk" and child.cursor() == (1, 12)
+  child.press(backspace)
+  expect child.row(1) == "abcdefghij" and child.cursor() == (1, 11)
+  child.press("kl\r{up}ABCDEFGHIJK{backspace}")
+  expect child.row(1) == "ABCDEFGHIJ l" and child.cursor() == (1, 11)
+}
+
+test "any other key after typing in column 12 leaves Backspace to move left" {
+  var child = Child.new()
+  between = each(right, up, "\t", "猫", "\x1b[5~", "m{ctrl_z}", "{players.ctrl_s}{escape}")
+  child.press("dabcdefghijkl{between}{backspace}")
+  expect child.row(1) == "abcdefghij l" and child.cursor() == (1, 11)
+}
