@@ -116,3 +116,13 @@ test "any other key after typing in column 12 leaves Backspace to move left" {
   child.press("dabcdefghijkl{between}{backspace}")
   expect child.row(1) == "abcdefghij l" and child.cursor() == (1, 11)
 }
+
+test "in every column, Backspace takes back just what was typed" {
+  var child = Child.new()
+  (column, typed) = (each(0..12), each("x", "#", " ", "猫"))
+  width = tui.display_width(typed)
+  if column + width > 12 { return }
+
+  child.press("d############\r{up}{right.repeat(column)}{typed}" + each(backspace, "\x08"))
+  expect child.row(1).pad_end(12) == ("#".repeat(column) + " ".repeat(width)).pad_end(12, '#')
+}

@@ -44,6 +44,7 @@ data Model {
   row: Int = 0,
   column: Int = 0,
   past: List<(List<Cells>, Int, Int, Int)> = [],
+  last_press: (Key, Int)? = none,  // with the column that it was pressed in
 }
 
 fn Model.blank_cell(edit self, column: Int) {
@@ -92,6 +93,7 @@ fn Model.try_it(edit self) {
 
 fn Model.press(edit self, key: Key) {
   before = (copy @poses, copy @pose, copy @row, copy @column)
+  last_press = replace(edit @last_press, (key, @column))
   match key {
     :letter | :stroke | :space => @write(key.bytes.char_list())
     :wide => @write(['猫', tail])
@@ -103,7 +105,7 @@ fn Model.press(edit self, key: Key) {
     :slide_up | :slide_down | :slide_left | :slide_on => @slide(key)
     :enter => if @row < 5 { (@row, @column) = (@row + 1, 0) }
     :backspace => {
-      @column = max(@column - 1, 0)
+      if last_press is not some((:letter | :stroke | :space, 11)) { @column = max(@column - 1, 0) }
       @blank_cell(@column)
     }
     :next_pose => @pose = (@pose + 1) % @poses.size
@@ -175,4 +177,15 @@ test "the desk agrees with the model after each key, in each corner and with 24 
   corner: List<(Key, Presses)> = List.filled(2, (each(Key.left, :right), 7))
   poses: List<(Key, Presses)> = List.filled(each(0, 4), (:add_pose, 7))
   draw(poses + corner + [(each(Key.up, :down), 7), (:left, 1), (:wide, 1), (each(Key.all), 2)])
+}
+
+test "the desk agrees with the model at Backspace, after each key at the end of a full row" {
+  draw([
+    (:letter, 7),
+    (:letter, each(3..=5)),
+    (each(Key.all), 1),
+    (:backspace, 1),
+    (:backspace, 1),
+    (:undo, 1),
+  ])
 }
