@@ -48,7 +48,7 @@ None.
 - `e` opens the chosen ring's character at the watched pose, without its shared margin, and `d` opens one blank pose, "unnamed". No flash happens at the desk, and the first one afterward comes a whole interval later.
 - Blank cells show a ghost of the pose before, or of the last for the first. With colors, an ASCII mark's ghost is that mark in gray. Any other ghost is a dim ░, or a dim · if this pose has a ░ of its own.
 - A typed character is ignored if it doesn't fit, is hidden, has no cell of its own, or would join up with what's beside it, as an accent, a skin tone or half a flag does. Such marks in a loaded character are kept whole. Pasted text is ignored.
-- Backspace in column 1 stays there, and blanks that cell.
+- Backspace in column 1 stays there, and blanks that cell. So does one in column 12, straight after a one-column character, even a space, was typed there. Any other key in between, even one that's ignored, leaves it to move left as usual.
 - Overwriting or blanking any cell of a wide mark blanks all of it. A no-break or wide space is a mark, but a pose that has only those is blank.
 - Undo goes back through earlier visits, even past a save, as far as the character as it came, or a new one's blank pose. Each step shows the drawing, pose, cursor and margin as they were just before that change, so undoing a slide that the table cut off may not seem to move anything. It doesn't take back a name. A key that leaves the drawing as it was isn't a change. Undoing Ctrl-N shows the pose that was copied, and undoing Ctrl-D shows the one that comes back.
 - A blank pose, or a row that only says `next`, stops a save, and stops Esc unless the drawing is as this visit opened it. The desk goes to the first, and for a row the cursor keeps its column.

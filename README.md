@@ -50,7 +50,7 @@ colors.
 |-|-|
 | Any character | Draw it at the cursor |
 | Arrows, Enter | Move the cursor, or go to the start of the next row |
-| Backspace | Move left and rub out |
+| Backspace | Move left and rub out, or rub out what you just typed in column 12 |
 | Shift with an arrow | Slide the whole pose |
 | Tab, Shift-Tab | Go to the next pose, or the one before |
 | Ctrl-N, Ctrl-D | Add a copy of this pose, or delete it |

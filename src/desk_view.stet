@@ -121,11 +121,13 @@ pub fn press(edit desk: Desk, key: Key, mods: Mods) -> Bool {
     old desk.message is :naming(typed) and typed == name and key is :enter
   }
 
+  // Like the message, this only lasts until the next key.
+  is_on_typed_cell = replace(edit desk.is_on_typed_cell, false)
   match replace(edit desk.message, :nothing) {
     :naming(typed) => press_in_name(edit desk, typed, key, mods)
     :replacing(name) => if is_yes(key, mods) { saving.save_over(edit desk, name) }
     _ if (key, mods) is (:escape, :plain) => return true
-    else => press_on_grid(edit desk, key, mods)
+    else => press_on_grid(edit desk, key, mods, is_on_typed_cell)
   }
 
   false
@@ -143,7 +145,7 @@ fn press_in_name(edit desk: Desk, take typed: Text, key: Key, mods: Mods) {
   desk.message = :naming(typed)
 }
 
-fn press_on_grid(edit desk: Desk, key: Key, mods: Mods) {
+fn press_on_grid(edit desk: Desk, key: Key, mods: Mods, is_on_typed_cell: Bool) {
   match (key, mods) {
     (:char(char), :plain) => desk.type_char(char)
     (:enter, :plain) => desk.start_next_row()
@@ -153,7 +155,7 @@ fn press_on_grid(edit desk: Desk, key: Key, mods: Mods) {
     (:char('d'), :ctrl) => desk.delete_pose()
     (:char('z'), :ctrl) => desk.undo()
     (:char('s'), :ctrl) => saving.ask_for_name(edit desk)
-    _ if is_backspace(key, mods) => desk.backspace()
+    _ if is_backspace(key, mods) => desk.backspace(stays: is_on_typed_cell)
     (_, :plain) if direction(key) is some((down, right)) => desk.move_cursor(down, right)
     (_, :shift) if direction(key) is some((down, right)) => desk.slide(down, right)
     else => {}

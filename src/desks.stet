@@ -35,7 +35,8 @@ pub type Desk {
   pub readonly row: Row = 0,
   pub readonly column: Column = 0,
   pub message: Message = :nothing,
-  pub readonly kept: Poses? = none,  // as it came or was last saved
+  pub is_on_typed_cell: Bool = false,  // the last key typed in column 12, so the cursor stayed
+  pub readonly kept: Poses? = none,    // as it came or was last saved
   pub readonly past: Past = [],
   opened: Sketches,  // as this visit found it
 }
@@ -104,11 +105,12 @@ pub fn Desk.type_char(edit self, char: Char) {
   var pose = copy @pose()
   end = pose.put(@row, @column, char) else return
   @redraw(pose)
+  @is_on_typed_cell = @column == max_pose_columns - 1
   @column = min(end, max_pose_columns - 1)
 }
 
-pub fn Desk.backspace(edit self) {
-  column = max(@column - 1, 0)
+pub fn Desk.backspace(edit self, stays: Bool = false) {
+  column = if stays { @column } else { max(@column - 1, 0) }
   var pose = copy @pose()
   pose.erase(@row, column, column + 1)
   @redraw(pose)
