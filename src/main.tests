@@ -1,6 +1,7 @@
 // These tests run the real main on a fake terminal. Time is simulated, so waiting takes no time.
 import sockets { FakeSignals }
 import system { FakeDisk, FakeEnv, FakeLog, FakeStdin, FakeStdout }
+import tasks
 import unix { FakeTerminal }
 import extra/tui { Color, Frame, Style }
 import ./drawings
@@ -452,4 +453,75 @@ test "without colors, a ghost doesn't look like a mark even in a pose that's dra
   run_as_written()
   cells = grid_on(each(Kind.no_color, :dumb), "d░·o{ctrl_n}{players.backspace}")
   expect cells.size == 3 and cells[..2].all(mark => mark.look != cells[2].look)
+}
+
+// What a terminal has been shown: each new watched pose, and how long after the start it came.
+port Viewer {
+  look(output: [u8], time: Duration)
+}
+
+shared type Watcher { pane: tui.Pane = tui.Pane.new(80, 24, 0), views: List<(Int, Duration)> = [] }
+
+Watcher is Viewer {
+  fn look(edit self, output: [u8], time: Duration) {
+    _ = @pane.push(output)
+    screen = @pane.frame(0).text()
+    caption = screen.cut_text("now #").1 else return
+    pose = caption.cut(' ').0.to_int() else panic("a pose has a number")
+    if @views.last()?.0 != pose { @views.push((pose, time)) }
+  }
+}
+
+// A line that takes output at its own speed, and takes none between the two times of its stall.
+type Line { bytes_per_second: Int, stall: (Duration, Duration), start: MonotonicTime }
+
+Line is Stdout {
+  fn write(self, data: [u8]) { Stdout.write(data) }
+
+  fn flush(self) -> Stdout.flush { Stdout.flush() }
+
+  fn write_unbuffered(self, data: [u8], _more_ms: Int) -> Stdout.write_unbuffered {
+    _ = tasks.sleep(Duration.from_ms(1000 * data.size / @bytes_per_second))
+    time = Clock.monotonic() - @start
+    if @stall.0 <= time < @stall.1 { _ = tasks.sleep(@stall.1 - time) }
+    Stdout.write(data)
+    Viewer.look(data, Clock.monotonic() - @start)
+    :done
+  }
+}
+
+const fast = 100_000_000
+
+// Plays on such a line until a signal stops the toy, if q hasn't, and returns the views.
+fn views_for(
+  time: Duration,
+  bytes_per_second: Int,
+  stall: (Duration, Duration) = (0s, 0s),
+) -> List<(Int, Duration)> {
+  Env.vars = Map.of_pairs(Kind.colorful.variables)
+  Signals.after(time, :term)
+  line = Line { bytes_per_second, stall, start: Clock.monotonic() }
+  with Viewer = Watcher {} {
+    with Stdout = line { _ = main() }
+    Viewer.views
+  }
+}
+
+fn expect_in_order(views: [(Int, Duration)], pose_count: Int) {
+  expect views.map(view => view.0) == List.filled_by(views.size, i => i % pose_count + 1)
+}
+
+test "a slow terminal is shown every view, in order, and q still quits" {
+  run_as_written()
+  Stdin.after(15s, "q")
+  views = views_for(20s, 11_520)
+  expect_in_order(views, 4)
+  expect views.size >= 12 and Signals.exit_signal is none
+}
+
+test "a terminal that stalls is shown every view, and then the usual beat" {
+  run_as_written()
+  views = views_for(5s, fast, stall: (each(1s, 900ms), 4s))
+  expect_in_order(views, 4)
+  expect views.count(view => view.1 >= 4s) == 7
 }

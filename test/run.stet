@@ -18,15 +18,8 @@ fn wait_for(terminal: net.Conn, edit screen: tui.Pane, text: Str) {
   }
 }
 
-// Starts the program, and types each group of keys once the one before it has had its effect.
-// Returns what's left on the terminal after `last_keys`.
-fn play(
-  command: exec.Command,
-  size: (u16, u16),
-  steps: [(Str, Str)],
-  folder: Path = ".",
-  last_keys: Str = "q",
-) -> Text {
+// Starts the program on a terminal of its own.
+fn start(command: exec.Command, size: (u16, u16), folder: Path = ".") -> exec.Child {
   options = exec.Start {
     input: :terminal,
     output: :terminal,
@@ -37,6 +30,19 @@ fn play(
   }
 
   :started(child) = exec.start(command, options) else panic("it didn't start")
+  child
+}
+
+// Starts the program, and types each group of keys once the one before it has had its effect.
+// Returns what's left on the terminal after `last_keys`.
+fn play(
+  command: exec.Command,
+  size: (u16, u16),
+  steps: [(Str, Str)],
+  folder: Path = ".",
+  last_keys: Str = "q",
+) -> Text {
+  child = start(command, size, folder)
   terminal = Exec.stream(child, :input) else panic("it has no terminal")
   var screen = tui.Pane.new(size.0, size.1, 0)
   for (keys, expected) in steps {
@@ -52,8 +58,35 @@ fn play(
   screen.frame(0).text().trim()
 }
 
+fn poses_in(sent: [u8]) -> List<Int> {
+  sent.utf8_lossy().split_text("now #").list()[1..].filter_map(rest => rest.first_bytes(1).to_int())
+}
+
+// Takes the output of sixteen views at this speed, with a stall after the fourth, and then quits.
+fn watch_walkers(command: exec.Command, bytes_per_second: Int, stall: Duration) {
+  child = start(command, (80, 24))
+  terminal = Exec.stream(child, :input) else panic("it has no terminal")
+  var sent = List<u8>(), stall_left = stall
+  while poses_in(sent).size < 16 {
+    output = tasks.limit_waits(10s, () => terminal.next()) else panic("it stopped drawing")
+    sent.extend(output)
+    _ = tasks.sleep(Duration.from_ms(1000 * output.size / bytes_per_second))
+    if poses_in(sent).size >= 4 { _ = tasks.sleep(replace(edit stall_left, 0s)) }
+  }
+
+  terminal.add("q".bytes)
+  while tasks.limit_waits(10s, () => terminal.next()) is some(output) { sent.extend(output) }
+  if not exec.wait_for_end(child) is :exited(0) { panic("it didn't end cleanly") }
+
+  poses = poses_in(sent)
+  if poses != List.filled_by(poses.size, i => i % 4 + 1) { panic("the poses came as {poses}") }
+}
+
 fn main() {
   program = settings.program("PROGRAM") else panic("PROGRAM isn't set")
+  watch_walkers("{program}", 11_520, 0s)
+  watch_walkers("{program}", 100_000_000, 3s)
+
   _ = play("{program}", (80, 24), [
     ("", "Walks in place"),
     ("", "now #3"),
