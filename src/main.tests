@@ -525,3 +525,49 @@ test "a terminal that stalls is shown every view, and then the usual beat" {
   expect_in_order(views, 4)
   expect views.count(view => view.1 >= 4s) == 7
 }
+
+type Speed = Int where 1000 <= it <= 100_000
+type Time = Int where 0 <= it <= 8000  // in milliseconds
+type Times = List<Time> where it.size <= 4
+
+// With 24 poses, a skip can't be a whole lap that looks like none. This flashes every 150 ms.
+fn load_24_poses() {
+  Fs.files["dots.txt"] = copy "o\nnext\n".repeat(24).bytes
+  Env.arguments.push("dots.txt")
+}
+
+test "however the terminal lags and whenever keys come, no view is skipped, and none is hurried" (
+  speed: Speed,
+  stall: (Time, Time),
+  presses: Times,
+) {
+  run_as_written()
+  load_24_poses()
+
+  // These redraw the screen, and leave the watched ring alone.
+  for index, time in presses.sorted() { Stdin.after(Duration.from_ms(time), ["3", "1"][index % 2]) }
+
+  (stall_start, stall_size) = (Duration.from_ms(stall.0), Duration.from_ms(stall.1))
+  bytes_per_second = each(Int(speed), fast)
+  views = views_for(30s, bytes_per_second, stall: (stall_start, stall_start + stall_size))
+  expect_in_order(views, 24)
+  expect views.size >= 3
+  for i in 2..views.size { expect views[i].1 - views[i - 2].1 >= 145ms }
+}
+
+test "n doesn't skip the view of a timed flash, however close behind it comes" {
+  run_as_written()
+  load_24_poses()
+  (bytes_per_second, time) = each((fast, 290ms), (2000, 5s))
+  Stdin.after(time + 1ms * each(0..20), "n")
+  expect_in_order(views_for(time + 10s, bytes_per_second), 24)
+}
+
+test "a terminal that keeps up has a view at every beat, even with a key held down" {
+  run_as_written()
+  for i in 0..100 { Stdin.after(33ms * i, ["2", "3"][i % 2]) }
+  views = views_for(3100ms, each(fast, 1_000_000))
+  expect_in_order(views, 4)
+  expect views.size == 21
+  for i, (_, time) in views { expect 150ms * i <= time < 150ms * i + 30ms }
+}
