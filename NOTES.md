@@ -20,6 +20,7 @@ None.
 14. Nothing is written unless I ask to save.
 15. The toy can only read the files that I name, and the folder that I started it in.
 16. Until I quit, I can undo every change that I made to a character, and undoing never touches another character.
+17. A slow terminal slows the toy, and never skips a view.
 
 ## Other rules
 - Drawings are text, in text files. Pictures such as PNGs aren't read.
@@ -32,7 +33,8 @@ None.
 - A ring that's taken away and brought back has the same character, with any changes from the desk, but its usual number of figures.
 - The table and the strip are sized for the largest character that `c` can reach, so only a new window size, or coming back from the desk with a changed drawing, changes them. The outer ring keeps just inside the rim, and the inner rings stay where they started, even if a larger character then overlaps them.
 - A new spin counts from the next flash. A longer interval doesn't delay the flash that's already on its way.
-- A flash that comes late is still one step, so a slow terminal slows the toy and never skips a view.
+- A flash that comes late is still one step. No timed flash comes until the terminal has taken the last one's view, and none is made up for afterward. Keys take effect between one frame and the next.
+- If `n` comes before a timed flash's view has been sent, it only pauses the toy, on that view. Otherwise each `n` is a flash, and several that are typed ahead show just the last.
 - The first three loaded characters get a ring each, and the outer ring starts matched. `c` reaches the rest, and the built-in ones.
 - The yellow figure is drawn over every other, of any ring, and a blue one over all but the yellow one. Among the rest, and between the two blue ones of a tie, the one that's lower on the screen covers. A figure that's both watched and predicted is yellow.
 - Without colors, the watched figure is bold and highlighted (reversed), a predicted one is bold and underlined, and the mark on the rim is drawn with ▒. The strip and the help use the same looks. A drawing's spaces take neither look, and its block characters, such as █, aren't reversed.

@@ -24,6 +24,11 @@ The toy can only read the files that you name and the folder that you start it i
 write .txt files in that folder. So a .txt file there that's a link leading out of the folder is
 refused. Name the file that it leads to instead, as in `tmp/main ../cat.txt`.
 
+A slow terminal slows the toy, which waits until each view has been taken before the next flash. It
+can't tell that it's ahead if something in between takes the views sooner than your screen shows
+them. So tmux, screen or mosh may still drop views, and over a slow SSH link they may queue up, so
+that keys seem late. After a stall, the few views that the system had already taken come together.
+
 | Key | What it does |
 |-|-|
 | ← → | Spin slower or faster, from 3.6 s to 0.1 s a turn |
@@ -100,6 +105,8 @@ There are two limits on what you can draw:
 For every spin, flash interval and number of figures:
 - A flash turns the table by exactly the flash interval over the time for one turn. Nothing else
   turns it, and it only turns at `n` or, unless it's paused, at a timer that's set to that interval.
+- The table doesn't turn while the screen is known to be still taking a timed flash's view. Knowing
+  that is only tested.
 - Each figure keeps its place around its ring, however the table has turned. No flash or dial
   changes a figure's pose. Swapping one ring's character, or changing its figures or the number of
   rings, leaves the other rings with the same figures at the same angles.
@@ -157,6 +164,7 @@ The proofs stop at exact angles and lines of text. These are only tested:
 - How things look with 16 colors or none.
 - The strip's other words, its fractions, and that all the words fit the window.
 - Which key does what, and that the timer gives one flash at each beat.
+- That a slow or stalled terminal is sent every timed flash's view, in order.
 - Reading and grouping files, which drawings are refused, and the file and line that are named.
 - What typing does to the grid, the cursor, the ghost, and which poses the desk refuses.
 - The record of which rings have the character that is on the desk.
@@ -175,12 +183,12 @@ every figure's cell, pose and color, the red mark, the strip's cards and the dia
 of one cell in a window of 80 by 24. For other sizes of drawing and window, src/windows.tests
 checks that changing one ring moves nothing else, and that no words are cut off. src/loading.tests
 loads generated drawings from anywhere on the page, and src/main.tests compares what terminals with
-256 colors, 16 and none are sent.
+256 colors, 16 and none are sent, and plays on lines of generated speeds, with stalls.
 src/drawing_play.tests compares the desk with a plain model in the same way, and src/undoing.tests
 undoes generated visits to several characters. src/saving.tests saves generated drawings by Ctrl-S
 and by `s` and loads them back, saves on a disk that fails at each step in turn, and has several
-toys save in one folder at once. test/run.stet plays the built program on a real terminal, and tries
-the limits on what it can read.
+toys save in one folder at once. test/run.stet plays the built program on a real terminal, reads it
+slowly, and tries the limits on what it can read.
 
 ### Checked at run time
 Each line of a drawing is tried on a spare screen as it's loaded, and refused if anything is left
@@ -197,4 +205,4 @@ are checked as they run.
 | sketches, desks, saving | A pose as marks on a grid, the desk's cursor, poses and undo, and writing files |
 | app | The toy's state, and what a child can do to it |
 | scene, strip, words, help, paints | The table's picture, the side strip, its sentences, the help page and the colors |
-| view, desk_view, main | The layout and keys, the desk's own, and the terminal |
+| view, desk_view, main, pacing | The layout and keys, the desk's own, the terminal, and whether it's keeping up |

@@ -106,10 +106,12 @@ pub fn App.select_next_ring(edit self) { @selected = (@selected + 1) % @turntabl
 
 pub fn App.toggle_pause(edit self) { @is_paused = not @is_paused }
 
+pub fn App.pause(edit self) { @is_paused = true }
+
 pub fn App.flash_once(edit self) {
   claim @turntable.angle == turns.moved(old @turntable.angle, old @turntable.strobe.step())
 
-  @is_paused = true
+  @pause()
   @flash()
 }
 

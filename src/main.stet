@@ -10,6 +10,7 @@ import ./app { App }
 import ./desk_view
 import ./desks
 import ./loading
+import ./pacing { Backlog }
 import ./saving
 import ./view
 
@@ -44,13 +45,25 @@ Options is cli.Cli { files as "FILE" }
 // How long the program has to finish after a signal such as SIGTERM.
 const time_to_stop = 5s
 
+fn show_at_terminal_pace(edit app: App) {
+  angle = app.turntable.angle
+  view.show(edit app, Backlog.delivery())
+
+  // The other way to turn the table is n, which pauses the toy.
+  if app.turntable.angle != angle and not app.is_paused { Backlog.add_view() }
+}
+
 // Takes over the terminal, runs the view until it ends, and then puts the terminal back.
 fn run_on_screen(edit app: App) -> ui.Ending {
   (ending, received) = terminal.full_screen(time_to_stop, screen => with ScreenIo = screen.io() {
     if ScreenIo.palette() is :plain | :no_color { app.looks = :colorless }
-    ui.run(edit app, (edit draft, edit provider) => with ui.View = edit provider {
-      view.show(edit draft)
-    })
+    with Backlog = pacing.Tally.new() {
+      with ScreenIo = pacing.WatchedScreen {} {
+        ui.run(edit app, (edit draft, edit provider) => with ui.View = edit provider {
+          show_at_terminal_pace(edit draft)
+        })
+      }
+    }
   })
 
   // If a signal stopped the program, it exits by that signal once main has returned.

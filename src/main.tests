@@ -571,3 +571,10 @@ test "a terminal that keeps up has a view at every beat, even with a key held do
   expect views.size == 21
   for i, (_, time) in views { expect 150ms * i <= time < 150ms * i + 30ms }
 }
+
+test "the toy plays on behind the help, though those flashes draw nothing" {
+  run_as_written()
+  load_24_poses()
+  for time in [200ms, 1100ms] { Stdin.after(time, "?") }
+  expect views_for(1300ms, fast).map(view => view.0) == [1, 2, 8, 9]
+}

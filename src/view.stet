@@ -4,6 +4,7 @@ import extra/tui { Key, Mods, Run, Style }
 import ./app { App }
 import ./desk_view
 import ./help
+import ./pacing { Delivery }
 import ./paints
 import ./saving
 import ./scene
@@ -23,12 +24,15 @@ const full_keys_columns = 89
 const both_drawing_keys_columns = 80
 
 // This runs again after every key or timer, so the state only changes inside a handler.
-pub fn show(edit app: App) {
+pub fn show(edit app: App, delivery: Delivery = :sent) {
   // **Held views.** The table only turns at the strobe's beat, or when n asks for one flash.
   claim app.turntable.angle == old app.turntable.angle
     or (not old app.is_paused and ui.every returned true)
     or ui.is_pressed(:char('n')) returned true
     or ui.is_pressed(:char('N')) returned true
+
+  // **No view skipped.** Nothing turns the table while the terminal is behind on a flash's view.
+  claim if delivery is :stuck { app.turntable.angle == old app.turntable.angle }
 
   // The beat is the flash interval, which the step and the strip's sums are worked out from.
   claim before ui.every(_, period) { period.ms() == old app.turntable.strobe.flash_ms }
@@ -69,8 +73,9 @@ pub fn show(edit app: App) {
     }
   }))
 
-  // A beat is one flash even if it comes late, so a slow terminal can't spoil the illusion.
-  is_playing = not app.is_paused and app.desk is none
+  // A beat is one flash even if it comes late, so a slow terminal can't spoil the illusion. The
+  // timer is dropped while a view is stuck, and so it starts on a whole interval afterward.
+  is_playing = not app.is_paused and app.desk is none and delivery is not :stuck
   if is_playing and ui.every("flash", app.turntable.strobe.interval()) { app.flash() }
 
   if app.quitting is not :no { return handle_quit_answer(edit app) }
@@ -86,6 +91,16 @@ pub fn show(edit app: App) {
   if app.is_showing_help { return }
 
   handle_toy_keys(edit app)
+
+  // If a timed flash's view is still to be shown, that's the one flash that n asks for.
+  if is_typed("nN") {
+    if delivery is :stuck or (delivery is :unsent and has_room) {
+      app.pause()
+    } else {
+      app.flash_once()
+    }
+  }
+
   if has_room and is_typed("eE") { app.edit_character() }
   if has_room and is_typed("dD") { app.draw_new_character() }
 }
@@ -157,7 +172,6 @@ fn handle_toy_keys(edit app: App) {
   if is_typed("mM") { app.match_ring() }
   if is_typed("rR") { app.reverse_spin() }
   if is_typed(" ") { app.toggle_pause() }
-  if is_typed("nN") { app.flash_once() }
 }
 
 fn handle_desk_keys(edit app: App) {
