@@ -155,3 +155,26 @@ test "the main screen and the help offer drawing, in a window of any width" {
   help = toy.press("?").text()
   expect help.contains("edit the character") and help.contains("draw a new character")
 }
+
+fn Toy.with_poses(block: Block, pose_count: Int, size: (Int, Int)) -> Toy {
+  character = Character.new("block", List.filled(pose_count, block.character().poses[0]))
+  Toy { app: App.new([character]), session: ui.Session.new(size) }
+}
+
+test "the strip names the poses that a ring has no figures for, even at a tie" {
+  var toy = Toy.with_poses(Block { columns: 1, rows: 1 }, 8, (80, 24))
+  first = toy.press(" ").text()
+  expect first.contains(" 8 × block") and not first.contains("more figures")
+  expect toy.press("-").text().contains("Pose 8 needs more figures.")
+  expect toy.press("-").text().contains("Poses 7-8 need more figures.")
+  tie = toy.press("--").text()
+  expect tie.contains("Splits! Direction: ambiguous") and tie.contains("It could be either one.")
+  expect tie.contains("Poses 5-8 need more figures.")
+  expect toy.press("++++").text() == first
+}
+
+test "the smallest window names the poses that are left out of the largest character" {
+  var toy = Toy.with_poses(Block { columns: 12, rows: 6 }, 24, (74, 20))
+  expect toy.press(" 3" + "-".repeat(12)).text().contains("Poses 13-24 need more figures.")
+  toy.expect_whole_words()
+}
