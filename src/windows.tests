@@ -29,14 +29,17 @@ fn Toy.press(edit self, keys: Str) -> Frame {
   @session.render((edit provider) => with ui.View = edit provider { view.show(edit @app) })
 }
 
-// What's on the table and its rim, by column and row. The strip begins at its pointer.
+// The strip begins at its pointer.
+fn strip_column(screen: Frame) -> Int {
+  screens.cells(screen).first_where(cell => cell.glyph == '▸')?.column
+    else panic("there's no strip")
+}
+
+// What's on the table and its rim, by column and row.
 fn table_cells(screen: Frame) -> Map<(Int, Int), screens.Cell> {
   cells = screens.cells(screen).filter(cell => cell.row < screen.rows - 2)
-  pointer = cells.first_where(cell => cell.glyph == '▸') else panic("there's no strip")
-  Map.of(
-    cells.filter(cell => cell.column < pointer.column),
-    cell => ((cell.column, cell.row), cell),
-  )
+  end = strip_column(screen)
+  Map.of(cells.filter(cell => cell.column < end), cell => ((cell.column, cell.row), cell))
 }
 
 // Whatever is in the first view is in the second too, unless a figure of these colors is there.
@@ -101,7 +104,8 @@ fn Toy.set_dials(edit self, dials: Strobe) {
 
 // Text that doesn't fit ends in an ellipsis.
 fn Toy.expect_whole_words(edit self) {
-  screen = @press("").text()
+  frame = @press("")
+  screen = frame.text()
   help = @press("?").text()
   if screen.contains("bigger") {
     expect help == screen
@@ -111,9 +115,9 @@ fn Toy.expect_whole_words(edit self) {
   expect not screen.contains("…") and screen.contains("r reverse") and screen.contains("q quit")
   expect not help.contains("…") and help.contains("Press Esc to go back.")
 
-  strip_column = (screen.lines()[0].cut_text("▸").0).char_count()
+  column = strip_column(frame)
   strip = screen.lines().map(line => line.char_list()).map(chars => {
-    chars[min(strip_column, chars.size)..].map(char => "{char}").join("")
+    chars[min(column, chars.size)..].map(char => "{char}").join("")
   })
 
   (ring, step) = (@app.ring(), @app.turntable.strobe.step())
@@ -177,4 +181,58 @@ test "the smallest window names the poses that are left out of the largest chara
   var toy = Toy.with_poses(Block { columns: 12, rows: 6 }, 24, (74, 20))
   expect toy.press(" 3" + "-".repeat(12)).text().contains("Poses 13-24 need more figures.")
   toy.expect_whole_words()
+}
+
+// The numbers of the poses that are named on a line of the strip's own.
+fn poses_said_to_be_left_out(screen: Frame) -> List<Int> {
+  column = strip_column(screen)
+  strip = screens.part_of(screen, column, (screen.columns - column, screen.rows - 2))
+  var numbers = List<Int>()
+  for line in strip.text().lines().filter(line => line.contains("need")) {
+    (first, last) = match line.replace("-", " - ").words().map(word => copy word) {
+      ["Pose", only, "needs", "more", "figures."] => (only.to_int(), only.to_int())
+      ["Poses", from, "-", to, "need", "more", "figures."] if from != to =>
+        (from.to_int(), to.to_int())
+      else => (none, none)
+    }
+
+    (some(from), some(to)) = (first, last) else panic("it says {line}")
+    for number in from..=to { numbers.push(number) }
+  }
+
+  numbers
+}
+
+fn Toy.expect_every_pose_accounted_for(edit self) {
+  ring = copy @app.ring()
+  on_table = Set.of(List.filled_by(ring.count, figure => ring.pose_of(figure) + 1))
+  numbers = List.filled_by(ring.character.poses.size, i => i + 1)
+  expect poses_said_to_be_left_out(@press("")) == numbers.filter(number => not on_table.has(number))
+  @expect_whole_words()
+}
+
+type Count = Int where 1 <= it <= 24
+
+test "each of the chosen ring's poses is on the table, or else is named, and never both" (
+  block: Block,
+  pose_count: Count,
+  figure_count: Count,
+  dials: Strobe,
+  rows: WindowRows,
+) {
+  var toy = Toy.with_poses(block, pose_count, (74, max(rows, 20)))
+  toy.set_dials(dials)
+  _ = toy.press("-".repeat(24) + "+".repeat(figure_count - 1) + each("1", "3", "2\t", "3\t\t---"))
+  toy.expect_every_pose_accounted_for()
+}
+
+test "a pose that's left out is named beside the longest explanation, in a window of any height" {
+  var toy = Toy.with_poses(Block { columns: 1, rows: each(1..=6) }, 24, (74, each(20..=29)))
+  toy.set_dials(Strobe { turn_tenths: 29, flash_ms: 1995 })
+  screen = toy.press(each("1", "2", "3") + "-").text()
+
+  // The sentence on the poses' order only makes way once there's no other row to give up.
+  expect screen.contains("Poses jumbled.")
+    or (screen.lines().size == 20 and not screen.contains("──"))
+  toy.expect_every_pose_accounted_for()
 }
