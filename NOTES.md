@@ -28,7 +28,8 @@ None.
 - Forward means the way that the table really spins, so reversing the spin doesn't swap the words.
 - At a tie the yellow marker goes each way in turn, so that it doesn't suggest a direction.
 - A lone figure that lands half a turn away is ambiguous too.
-- Poses repeat around a ring. If the figures aren't a whole number of sets, the strip says that poses in order or reversed have a hiccup, and a ring with fewer figures than poses leaves the last ones out.
+- Poses repeat around a ring. If the figures aren't a whole number of sets, the strip says that poses in order or reversed have a hiccup.
+- A ring with fewer figures than poses leaves the last ones out. Just when the chosen ring does, the strip names them on a line of its own, whatever the motion: `Poses 7-8 need more figures.`, or `Pose 8 needs more figures.`
 - Changing a ring's character or number of figures sets it up afresh, at once, with the eye on its first figure. The table doesn't turn.
 - A ring that's taken away and brought back has the same character, with any changes from the desk, but its usual number of figures.
 - The table and the strip are sized for the largest character that `c` can reach, so only a new window size, or coming back from the desk with a changed drawing, changes them. The outer ring keeps just inside the rim, and the inner rings stay where they started, even if a larger character then overlaps them.
@@ -44,7 +45,7 @@ None.
 - A line that only says `next` always divides poses, whatever its case and the spaces around it, so a drawing can't have such a line. One at the very end of a file is ignored.
 - Emoji are accepted, though terminals differ on them.
 - A file is refused if it has a blank pose, a tab or a hidden character inside a line, an accent that the screen has no cell for, bytes that aren't UTF-8, a pose that's too large or too many poses, with the line's number. One that's over 1 MiB, counting its margins, is refused too. The toy then exits with 1, and doesn't start.
-- A window under 74 by 20 shows a request for more room, in place of the help too. In any larger one, only a character's name is ever cut short. If the strip is short of rows, it drops its diagram, and then its dividing rows.
+- A window under 74 by 20 shows a request for more room, in place of the help too. In any larger one, only a character's name is ever cut short. If the strip is short of rows, it drops its diagram, then its dividing rows, and then, only to make room for the poses that are left out, its sentence on the poses' order.
 
 ### The desk
 - `e` opens the chosen ring's character at the watched pose, without its shared margin, and `d` opens one blank pose, "unnamed". No flash happens at the desk, and the first one afterward comes a whole interval later.

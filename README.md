@@ -7,7 +7,8 @@ flickers, as each view is held until the next.
 
 The side strip shows the pose that your eye is on (yellow) and the one that it will follow next
 (blue), and says why. If two figures land equally near, it shows both, and calls the direction
-ambiguous.
+ambiguous. If the ring has too few figures for all of its character's poses, it says which are left
+out.
 
 Without colors, as when NO_COLOR is set, the figure that your eye is on is highlighted, the next one
 is underlined, and the red mark on the rim is drawn with ▒. Those looks barely show on solid blocks
@@ -162,7 +163,8 @@ The proofs stop at exact angles and lines of text. These are only tested:
 - Rounding angles to cells, and painting the figures, the red mark and the strip's cards and ruler.
 - That figures are painted in that order, and which of the unwatched ones covers which.
 - How things look with 16 colors or none.
-- The strip's other words, its fractions, and that all the words fit the window.
+- The strip's other words, its fractions, the poses that it says are left out, and that all the
+  words fit the window.
 - Which key does what, and that the timer gives one flash at each beat.
 - That a slow or stalled terminal is sent every timed flash's view, in order.
 - Reading and grouping files, which drawings are refused, and the file and line that are named.

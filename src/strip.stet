@@ -18,9 +18,10 @@ const ruler_middle = ruler_left + ruler_half_width
 const ruler_gap = 10
 const ruler_rows = 4
 
-// The rows for everything but the list of rings, the poses and the ruler. The explanation may need
-// six of them.
+// The rows for everything but the list of rings, the poses, the line on those that are left out and
+// the ruler. The explanation may need six of them.
 const other_rows = 11
+const dividing_rows = 2
 
 // There's room for three poses of any character, so that the strip never pushes the table aside.
 fn columns_for(layout: Layout) -> Size { max(min_columns, 3 * (layout.largest.columns + 1)) }
@@ -46,9 +47,12 @@ pub fn show(turntable: Turntable, selected: Size, looks: Looks) {
 
   ring = turntable.rings[selected]
   step = turntable.strobe.step()
+  left_out = words.left_out_sentence(ring)
   ui.with_size(width: :fixed(columns_for(turntable.layout)), (columns, rows) => {
-    // The words matter most. Without room to spare, the ruler goes, and then the two dividing rows.
-    spare_rows = rows - turntable.rings.size - ring.character.rows - other_rows
+    // The words matter most. Without room to spare, the ruler goes, then the dividing rows, and
+    // last of all the sentence on the poses' order.
+    var spare_rows = rows - turntable.rings.size - ring.character.rows - other_rows
+    if left_out is not none { spare_rows -= 1 }
 
     for index, each_ring in turntable.rings { ring_line(each_ring, index, index == selected, step) }
     if spare_rows >= 0 { ui.label("─".repeat(columns), style: paints.faint) }
@@ -57,7 +61,11 @@ pub fn show(turntable: Turntable, selected: Size, looks: Looks) {
       height: :fixed(ring.character.rows + 1),
       (edit frame) => draw_poses(edit frame, ring, step, looks),
     )
-    ui.label(words.poses_sentence(ring, step), style: paints.faint)
+    if spare_rows + dividing_rows >= 0 {
+      ui.label(words.poses_sentence(ring, step), style: paints.faint)
+    }
+
+    if left_out is some(sentence) { ui.label(sentence) }
     if spare_rows >= 0 { ui.label("") }
     if spare_rows >= ruler_rows {
       ui.canvas(

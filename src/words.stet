@@ -59,6 +59,16 @@ pub fn poses_sentence(ring: Ring, step: Travel) -> Text {
   }
 }
 
+pub fn left_out_sentence(ring: Ring) -> Text? {
+  (first, last) = (ring.count + 1, ring.character.poses.size)
+  if first > last { return none }
+  if first == last {
+    "Pose {last} needs more figures."
+  } else {
+    "Poses {first}-{last} need more figures."
+  }
+}
+
 pub fn explanation(ring: Ring, step: Travel) -> Text {
   turned = amount(step, whole_turn, "turn")
   passed = amount(step, gap(ring.count), "gap")
