@@ -146,6 +146,13 @@ test "the twelve columns are counted from the margin that all the poses share" {
     == too_wide_at("a.txt", 3)
 }
 
+test "an indent isn't counted even if the leftmost mark would join up with it" {
+  run_as_written()
+  at_left = outcome_of([("k.txt", "ﾟ+.(^___^).+")])
+  expect at_left.contains("(^___^)") and outcome_of([("k.txt", "    ﾟ+.(^___^).+")]) == at_left
+  expect outcome_of([("k.txt", "    ﾟ+.(^____^).+")]) == too_wide_at("k.txt", 1)
+}
+
 test "single drawings that each fit can be too wide together" {
   run_as_written()
   a = ("a.txt", indented(20, "o"))
@@ -357,6 +364,14 @@ test "q and y exit with 0, and write nothing" {
   run_as_written()
   expect exit_code_after(["\tccce{right}Q{escape}", "q", "n", "q", "y"]) == 0
   expect last_screen().contains("aren't saved") and Fs.files.is_empty()
+}
+
+test "q doesn't ask about a drawing that has only been slid, whatever its leftmost mark" {
+  run_as_written()
+  Fs.files["k.txt"] = copy each("*o*", "ﾟoﾟ").bytes
+  Env.arguments.push("k.txt")
+  expect exit_code_after(["e{players.shift_right}", escape, "q", "\x03"]) == 0
+  expect Fs.files.keys() == ["k.txt"]
 }
 
 // What's left on the terminal once the program has given it back.
