@@ -125,3 +125,23 @@ test "any text is read or refused" (text: Text) {
 }
 
 expect built_in().map(character => character.poses.size) == [4, 5, 3, 4]
+
+fn character_in(text: Str) -> Character? {
+  Character.new("any", read_poses(text)) catch _ { none }
+}
+
+// Beyond the first two planes of Unicode there are only ideographs, tags and private marks.
+test "whichever mark is leftmost, a drawing that fits is the same with an indent" {
+  set_time_limit(120s)
+  var changed = List<Text>()
+  for code in 0..0x20000 {
+    mark = Char.of(u32(code)) else continue
+    line = "{mark}" + "o".repeat(12 - tui.display_width("{mark}"))
+
+    // The blank line above keeps the mark from being read as the file's byte order mark.
+    at_left = character_in("\n{line}") else continue
+    if character_in("\n   {line}") != at_left { changed.push(code.hex(4)) }
+  }
+
+  expect changed.first_items(5) == []
+}

@@ -17,6 +17,7 @@ table Marks | text: Str      | columns: Int {
   blank     | ""             | 0
   dot       | "o"            | 1
   eyebrow   | " \u{361}"     | 1
+  sparkle   | "ﾟ----------ﾟ" | 12
   wide      | "猫 猫"        | 5
   long      | "<-------->"   | 10
   longest   | "<---------->" | 12

@@ -79,3 +79,11 @@ test "whatever is typed, a file can hold the pose, and has each mark in the same
     expect tui.display_width(sketch.lines()[0]) <= 12
   }
 }
+
+test "whichever mark is leftmost, a pose that's slid right opens again as it was left" {
+  var sketch = Sketch.of([each("*", "猫", "ﾟ", "\u{93f}", "🏽", "\u{a0}", " \u{361}") + "o", " o"])
+  for _ in 0..3 {
+    sketch.slide(0, 1)
+    expect Sketch.of(sketch.lines()) == sketch
+  }
+}
