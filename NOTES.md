@@ -40,7 +40,7 @@ None.
 - The yellow figure is drawn over every other, of any ring, and a blue one over all but the yellow one. Among the rest, and between the two blue ones of a tie, the one that's lower on the screen covers. A figure that's both watched and predicted is yellow.
 - Without colors, the watched figure is bold and highlighted (reversed), a predicted one is bold and underlined, and the mark on the rim is drawn with ▒. The strip and the help use the same looks. A drawing's spaces take neither look, and its block characters, such as █, aren't reversed.
 - With 16 colors, no ring's clay is yellow or any shade of blue.
-- A left margin that all of a character's poses share is cut off, even if they come from several files, and the 12 columns are counted after that. A margin is made of ordinary spaces, so a no-break or wide space is part of the drawing.
+- A left margin that all of a character's poses share is cut off, even if they come from several files, and the 12 columns are counted after that. A margin is made of ordinary spaces, so a no-break or wide space is part of the drawing, and so is a space that carries an accent with no cell of its own. The space before any other mark, such as `ﾟ`, is margin.
 - Of the lines that are still too wide, the first is named, in the order that the files were listed. Any other kind of mistake is named before those.
 - A line that only says `next` always divides poses, whatever its case and the spaces around it, so a drawing can't have such a line. One at the very end of a file is ignored.
 - Emoji are accepted, though terminals differ on them.

@@ -129,7 +129,7 @@ In a drawing's text:
   All that's cut is blank space to the right and below, and one left margin for all the poses.
 - That margin is the least indent of any line that's drawn, and a character is only found too wide
   if a line is over 12 columns without it. Measuring an indent is only tested, so it isn't proved
-  that a drawing that fits is accepted wherever it's drawn. REVIEWS.md has one that's refused.
+  that a drawing that fits is accepted wherever it's drawn.
 
 At the desk:
 - Nothing turns the table or moves the dials, and nor does leaving the desk.
@@ -182,10 +182,12 @@ The proofs stop at exact angles and lines of text. These are only tested:
 
 src/play.tests presses generated keys, and compares the screen with a plain model after each step:
 every figure's cell, pose and color, the red mark, the strip's cards and the dials. It uses figures
-of one cell in a window of 80 by 24. For other sizes of drawing and window, src/windows.tests
-checks that changing one ring moves nothing else, and that no words are cut off. src/loading.tests
-loads generated drawings from anywhere on the page, and src/main.tests compares what terminals with
-256 colors, 16 and none are sent, and plays on lines of generated speeds, with stalls.
+of one cell in a window of 80 by 24. For other sizes of drawing and window, src/windows.tests checks
+that changing one ring moves nothing else, and that no words are cut off. src/loading.tests loads
+generated drawings from anywhere on the page, src/drawings.tests indents each of Unicode's first
+131,072 characters, and src/main.tests compares what terminals with 256 colors, 16 and none are
+sent, and plays on lines of generated speeds, with stalls.
+
 src/drawing_play.tests compares the desk with a plain model in the same way, and src/undoing.tests
 undoes generated visits to several characters. src/saving.tests saves generated drawings by Ctrl-S
 and by `s` and loads them back, saves on a disk that fails at each step in turn, and has several

@@ -141,11 +141,14 @@ fn can_be_shown(line: Str) -> Bool {
 }
 
 // The number of bare spaces that a line begins with. One that carries an accent is part of the
-// drawing, and the accent can't be shown without it.
+// drawing, and the accent can't be shown without it. Unicode also joins a space to some marks that
+// have a cell of their own, such as ﾟ, but those don't need it.
 pub fn indent(line: Str) -> Size {
   claim result <= line.size and line.bytes[..result].all(byte => byte.is_space())
 
-  unicode.grapheme_start(line, line.size - line.trim_start().size)
+  spaces = line.size - line.trim_start().size
+  (first_mark, _) = line.bytes.decode_char(spaces) else return spaces
+  if tui.display_width("{first_mark}") > 0 { spaces } else { unicode.grapheme_start(line, spaces) }
 }
 
 // A set of poses, and the size of the box that they all fit in.

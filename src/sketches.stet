@@ -22,8 +22,9 @@ pub fn Sketch.blank() -> Sketch { Sketch {} }
 pub fn Sketch.of(lines: [Text]) -> Sketch {
   var marks = List<Mark>()
   for row, line in lines {
-    var column = 0
-    for glyph in unicode.graphemes(line) {
+    indent = drawings.indent(line)
+    var column: Int = indent
+    for glyph in unicode.graphemes(line[indent..]) {
       end = column + tui.display_width(glyph)
       if end == column {
         // Unicode parts an accent from a soft hyphen, but the screen has them in one cell.
