@@ -137,9 +137,9 @@ At the desk:
   characters. If the drawing is as it was opened, every ring keeps its poses and its watched figure.
   If not, the rings with that character get what loading the desk's drawing from a file would give.
 - Each change can be undone in one step, which puts the cursor where it was just before. Nothing at
-  the desk but Ctrl-Z drops such a step, and nothing there alters the drawing that they lead back to.
-- A character on the table keeps the steps that it had on leaving the desk, and `e` brings them back.
-  Leaving the desk changes no other character, or its steps.
+  the desk but undoing drops such a step, or alters the drawing that the steps lead back to.
+- A character keeps the steps that it had on leaving the desk, unless it's a new one that was left
+  blank, and `e` brings them back. Leaving the desk changes no other character, or its steps.
 - A slide moves all of a pose's marks together, and keeps them on the grid, or moves none.
 
 When you save or quit:
