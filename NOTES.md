@@ -34,7 +34,7 @@ None.
 - A ring that's taken away and brought back has the same character, with any changes from the desk, but its usual number of figures.
 - The table and the strip are sized for the largest character that `c` can reach, so only a new window size, or coming back from the desk with a changed drawing, changes them. The outer ring keeps just inside the rim, and the inner rings stay where they started, even if a larger character then overlaps them.
 - A new spin counts from the next flash. A longer interval doesn't delay the flash that's already on its way.
-- A flash that comes late is still one step. No timed flash comes until the terminal has taken the last one's view, and none is made up for afterward. Keys take effect between one frame and the next.
+- A flash that comes late is still one step. No timed flash comes until the terminal has taken the last one's view, and a beat that's missed isn't made up afterward. If a frame takes under half a second, and makes a flash late by less than one interval, the next flash keeps to the usual beat. Keys take effect between one frame and the next.
 - If `n` comes before a timed flash's view has been sent, it only pauses the toy, on that view. Otherwise each `n` is a flash, and several that are typed ahead show just the last.
 - The first three loaded characters get a ring each, and the outer ring starts matched. `c` reaches the rest, and the built-in ones.
 - The yellow figure is drawn over every other, of any ring, and a blue one over all but the yellow one. Among the rest, and between the two blue ones of a tie, the one that's lower on the screen covers. A figure that's both watched and predicted is yellow.

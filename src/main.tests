@@ -551,7 +551,7 @@ fn load_24_poses() {
   Env.arguments.push("dots.txt")
 }
 
-test "however the terminal lags and whenever keys come, no view is skipped, and none is hurried" (
+test "however the terminal lags and whenever keys come, no view is skipped, and no beat is made up" (
   speed: Speed,
   stall: (Time, Time),
   presses: Times,
@@ -564,10 +564,21 @@ test "however the terminal lags and whenever keys come, no view is skipped, and 
 
   (stall_start, stall_size) = (Duration.from_ms(stall.0), Duration.from_ms(stall.1))
   bytes_per_second = each(Int(speed), fast)
-  views = views_for(30s, bytes_per_second, stall: (stall_start, stall_start + stall_size))
+  stall_end = stall_start + stall_size
+
+  // There's time after the stall for 30,000 bytes, which is several frames.
+  time = stall_end + 2s + Duration.from_ms(30_000_000 / bytes_per_second)
+  views = views_for(time, bytes_per_second, stall: (stall_start, stall_end))
   expect_in_order(views, 24)
   expect views.size >= 3
-  for i in 2..views.size { expect views[i].1 - views[i - 2].1 >= 145ms }
+
+  // A view may be slow to arrive, and the flash after it late but still on the beat. Beyond those
+  // two, each view takes a whole interval.
+  for last in 0..views.size {
+    for first in 0..last {
+      expect views[last].1 - views[first].1 > 150ms * (last - first - 2)
+    }
+  }
 }
 
 test "n doesn't skip the view of a timed flash, however close behind it comes" {
