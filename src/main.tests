@@ -408,6 +408,23 @@ test "s saves a loaded character in the starting folder, and leaves the file tha
   expect Fs.files[saved] == "x\nnext\nb\n".bytes and Fs.files[source] == "a\nnext\nb\n".bytes
 }
 
+test "s shortens the longest name to make room for its number" {
+  run_as_written()
+  (source, saved) = ("abcdefghijklmnopqrst.txt", "abcdefghijklmnopqr-2.txt")
+  Fs.files[source] = copy "a\n".bytes
+  Env.arguments.push(source)
+  expect exit_code_after(["ex{escape}", "q", "s"]) == 0 and left_on_terminal() == "Saved {saved}"
+  expect Fs.files[saved] == "x\n".bytes and Fs.files[source] == "a\n".bytes
+}
+
+test "q doesn't ask about a character whose file another was saved over" {
+  run_as_written()
+  Fs.files["cat.txt"] = copy "a\nnext\nb\n".bytes
+  Env.arguments.push("cat.txt")
+  expect exit_code_after(["do{ctrl_s}cat\ry{escape}", "q", "\x03"]) == 0
+  expect Fs.files.keys() == ["cat.txt"] and Fs.files["cat.txt"] == "o\n".bytes
+}
+
 test "s does nothing on the main screen, and only draws at the desk" {
   run_as_written()
   expect exit_code_after(if each(true, false) { ["s", "q"] } else { ["ds{escape}", "q", "y"] }) == 0

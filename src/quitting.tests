@@ -143,3 +143,12 @@ test "in the smallest window, the question's keys and a failure are whole howeve
   child.press("s")
   expect child.says("Couldn't save {name}.txt: {system.FsError.full}. Press any key to go back.")
 }
+
+test "a toy that's playing plays on behind the question" {
+  var child = Child.new([drawings.Character.new("many", List.filled(24, ["o"]))])
+  child.press("ex{escape} q")
+  expect child.sees("Not saved: many")
+  for _ in 0..20 { child.wait(50ms) }
+  child.press("n")
+  expect child.sees("Space pause") and child.sees("now #7")
+}

@@ -154,3 +154,26 @@ test "every change to a character can be undone, and undoing touches no other" (
     child.press("o{escape}c")
   }
 }
+
+test "a new character that's left blank is dropped, with its changes" {
+  var child = Child.new()
+  before = child.frame().runs()
+  child.press("do{backspace}{escape}")
+  expect child.frame().runs() == before
+  child.press("d{ctrl_z}")
+  expect child.marks() == []
+  child.press("{escape}q")
+  expect child.session.has_quit() and Fs.files.is_empty()
+}
+
+test "a file that's listed twice has its own changes to undo each time" {
+  var child = Child.new(List.filled(2, drawings.Character.new("a", [["a"], ["b"]])))
+  child.press("+-ex{escape}\t+-e{ctrl_z}")
+  expect child.row(1) == "a"
+  child.press("{escape}\te")
+  expect child.row(1) == "x"
+  child.press(ctrl_z)
+  expect child.row(1) == "a"
+  child.press("{escape}q")
+  expect child.session.has_quit()
+}

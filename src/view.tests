@@ -1,4 +1,5 @@
 // A Session runs the view with no terminal.
+import ./players
 import ./screens
 import ./turns
 
@@ -218,4 +219,21 @@ test "a window that's too small for the help asks for more room" {
 test "a screen of any size can be drawn" (columns: u8, rows: u8) {
   var player = Player.new((Int(columns), Int(rows)))
   _ = player.press("?")
+}
+
+test "no key of the table's does anything behind the help" {
+  var child = players.Child.new()
+  before = child.frame().runs()
+  child.press("?ednc1 ")
+  expect child.sees("how it works")
+  child.press(players.escape)
+  expect child.frame().runs() == before
+}
+
+test "a window that's too small still takes the table's keys, but doesn't open the desk" {
+  var child = players.Child.new()
+  child.session.resize((40, 10))
+  child.press("-e")
+  child.session.resize((80, 24))
+  expect child.sees("11 × walker") and child.sees("Crawls backward")
 }
