@@ -1,4 +1,7 @@
-import ./players { Child, backspace, ctrl_d, ctrl_n, ctrl_z, down, escape, left, right, up }
+import ./children { Child }
+import ./key_codes {
+  backspace, ctrl_d, ctrl_h, ctrl_n, ctrl_s, ctrl_z, down, escape, left, page_up, right, up,
+}
 
 test "e opens the watched pose over its ghost, and Esc after an undo changes nothing" {
   var child = Child.new()
@@ -80,7 +83,7 @@ test "an emoji's ghost is only a shade, even where a mark covers half of it" {
 
 test "Caps Lock doesn't matter for e and d, and Backspace may come as Ctrl-H" {
   var child = Child.new()
-  child.press("Dab\x08")
+  child.press("Dab{ctrl_h}")
   expect child.sees("unnamed") and child.marks() == [(1, 1, 'a')]
   child.press("{left} {escape}E")
   expect child.sees("pose 1 of 4")
@@ -112,7 +115,7 @@ test "Backspace rubs out the mark that was just typed in column 12, and otherwis
 
 test "any other key after typing in column 12 leaves Backspace to move left" {
   var child = Child.new()
-  between = each(right, up, "\t", "猫", "\x1b[5~", "m{ctrl_z}", "{players.ctrl_s}{escape}")
+  between = each(right, up, "\t", "猫", page_up, "m{ctrl_z}", "{ctrl_s}{escape}")
   child.press("dabcdefghijkl{between}{backspace}")
   expect child.row(1) == "abcdefghij l" and child.cursor() == (1, 11)
 }
@@ -123,6 +126,6 @@ test "in every column, Backspace takes back just what was typed" {
   width = tui.display_width(typed)
   if column + width > 12 { return }
 
-  child.press("d############\r{up}{right.repeat(column)}{typed}" + each(backspace, "\x08"))
+  child.press("d############\r{up}{right.repeat(column)}{typed}" + each(backspace, ctrl_h))
   expect child.row(1).pad_end(12) == ("#".repeat(column) + " ".repeat(width)).pad_end(12, '#')
 }

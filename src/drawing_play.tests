@@ -1,31 +1,32 @@
 // Draws at the desk beside a plain model of its rules, and reads the screen after every key.
 //
 // The model is a table of cells for each pose, and knows nothing of marks or lines.
-import ./players { Child }
+import ./children { Child }
+import ./key_codes
 
-table Key    | bytes: Str          | rows: Int | columns: Int {
-  letter     | "q"                 | 0         | 0
-  stroke     | "/"                 | 0         | 0
-  space      | " "                 | 0         | 0
-  wide       | "猫"                | 0         | 0
-  accent     | "\u{301}"           | 0         | 0
-  up         | players.up          | -1        | 0
-  down       | players.down        | 1         | 0
-  left       | players.left        | 0         | -1
-  right      | players.right       | 0         | 1
-  slide_up   | players.shift_up    | -1        | 0
-  slide_down | players.shift_down  | 1         | 0
-  slide_left | players.shift_left  | 0         | -1
-  slide_on   | players.shift_right | 0         | 1
-  enter      | "\r"                | 0         | 0
-  backspace  | players.backspace   | 0         | 0
-  next_pose  | "\t"                | 0         | 0
-  last_pose  | players.shift_tab   | 0         | 0
-  add_pose   | players.ctrl_n      | 0         | 0
-  drop_pose  | players.ctrl_d      | 0         | 0
-  undo       | players.ctrl_z      | 0         | 0
-  try_it     | players.escape      | 0         | 0
-  page_up    | "\x1b[5~"           | 0         | 0
+table Key    | bytes: Str            | rows: Int | columns: Int {
+  letter     | "q"                   | 0         | 0
+  stroke     | "/"                   | 0         | 0
+  space      | " "                   | 0         | 0
+  wide       | "猫"                  | 0         | 0
+  accent     | "\u{301}"             | 0         | 0
+  up         | key_codes.up          | -1        | 0
+  down       | key_codes.down        | 1         | 0
+  left       | key_codes.left        | 0         | -1
+  right      | key_codes.right       | 0         | 1
+  slide_up   | key_codes.shift_up    | -1        | 0
+  slide_down | key_codes.shift_down  | 1         | 0
+  slide_left | key_codes.shift_left  | 0         | -1
+  slide_on   | key_codes.shift_right | 0         | 1
+  enter      | "\r"                  | 0         | 0
+  backspace  | key_codes.backspace   | 0         | 0
+  next_pose  | "\t"                  | 0         | 0
+  last_pose  | key_codes.shift_tab   | 0         | 0
+  add_pose   | key_codes.ctrl_n      | 0         | 0
+  drop_pose  | key_codes.ctrl_d      | 0         | 0
+  undo       | key_codes.ctrl_z      | 0         | 0
+  try_it     | key_codes.escape      | 0         | 0
+  page_up    | key_codes.page_up     | 0         | 0
 }
 
 type Presses = Int where 1 <= it <= 7
@@ -167,7 +168,7 @@ fn draw(steps: [(Key, Presses)]) {
     expect child.app.turntable == turntable
   }
 
-  child.press(players.ctrl_z.repeat(model.past.size) + players.escape)
+  child.press(key_codes.ctrl_z.repeat(model.past.size) + key_codes.escape)
   expect child.app.desk is none and child.app.turntable == first_turntable
 }
 

@@ -4,9 +4,12 @@ import system { FakeDisk, FakeEnv, FakeLog, FakeStdin, FakeStdout }
 import tasks
 import unix { FakeTerminal }
 import extra/tui { Color, Frame, Style }
+import ./children
 import ./drawings
+import ./key_codes {
+  backspace, ctrl_c, ctrl_n, ctrl_s, ctrl_z, escape, page_up, right, shift_right,
+}
 import ./paints
-import ./players { ctrl_n, ctrl_s, ctrl_z, escape, right }
 import ./screens
 
 with Env = FakeEnv.new(),
@@ -27,7 +30,7 @@ test "q quits, and the terminal is put back" {
 
 test "Ctrl-C isn't a success" {
   run_as_written()
-  Stdin.after(1s, "\x03")
+  Stdin.after(1s, ctrl_c)
   expect main() == 130
 }
 
@@ -310,7 +313,7 @@ table Press | keys: Str {
   more      | "+++"
   fewer     | "--"
   swap      | "c"
-  longer    | "\x1b[5~"
+  longer    | page_up
 }
 
 type Presses = List<Press> where it.size <= 8
@@ -370,7 +373,7 @@ test "q doesn't ask about a drawing that has only been slid, whatever its leftmo
   run_as_written()
   Fs.files["k.txt"] = copy each("*o*", "ﾟoﾟ").bytes
   Env.arguments.push("k.txt")
-  expect exit_code_after(["e{players.shift_right}", escape, "q", "\x03"]) == 0
+  expect exit_code_after(["e{shift_right}", escape, "q", ctrl_c]) == 0
   expect Fs.files.keys() == ["k.txt"]
 }
 
@@ -383,7 +386,7 @@ fn left_on_terminal() -> Text {
 
 test "q and s save each character, exit with 0, and leave a line for each file" {
   run_as_written()
-  keys = each("s", "S", "ss", "sy", "s\x03")
+  keys = each("s", "S", "ss", "sy", "s{ctrl_c}")
   expect exit_code_after(["\t+-ez{escape}", "\tdo{escape}", "q", keys]) == 0
   expect left_on_terminal() == "Saved frog.txt\nSaved drawing.txt" and Terminal.mode is :normal
   expect Fs.files.keys() == ["frog.txt", "drawing.txt"] and Fs.files["drawing.txt"] == "o\n".bytes
@@ -421,7 +424,7 @@ test "q doesn't ask about a character whose file another was saved over" {
   run_as_written()
   Fs.files["cat.txt"] = copy "a\nnext\nb\n".bytes
   Env.arguments.push("cat.txt")
-  expect exit_code_after(["do{ctrl_s}cat\ry{escape}", "q", "\x03"]) == 0
+  expect exit_code_after(["do{ctrl_s}cat\ry{escape}", "q", ctrl_c]) == 0
   expect Fs.files.keys() == ["cat.txt"] and Fs.files["cat.txt"] == "o\n".bytes
 }
 
@@ -435,7 +438,7 @@ test "after a failed s, Ctrl-C still quits, and only what a later s writes gets 
   run_as_written()
   Fs.denied = ["drawing.txt"]
   (keys, exit_code, lines) = each(
-    ("\x03", 130, ""),
+    (ctrl_c, 130, ""),
     ("yqy", 0, ""),
     ("ye{ctrl_s}sam\r", 0, ""),
     ("ye{ctrl_s}sam\r!", 0, "Saved sam-2.txt"),
@@ -449,7 +452,7 @@ test "Ctrl-C quits at once from the desk and from every question" {
   run_as_written()
   Fs.files["a.txt"] = ['x']
   keys = each("", ctrl_s, "{ctrl_s}a\r", escape)
-  expect exit_code_after(["do{keys}", if keys == escape { "q" } else { "" }, "\x03"]) == 130
+  expect exit_code_after(["do{keys}", if keys == escape { "q" } else { "" }, ctrl_c]) == 130
   expect Fs.files.keys() == ["a.txt"] and Fs.files["a.txt"] == ['x'] and Terminal.mode is :normal
 }
 
@@ -462,8 +465,8 @@ test "keys that are typed ahead of a save aren't lost, and Ctrl-Z undoes" {
 // The cells of the desk's grid on that kind of terminal, after these keys.
 fn grid_on(kind: Kind, keys: Text) -> List<screens.Cell> {
   Env.vars = Map.of_pairs(kind.variables)
-  expect exit_code_after([keys, "\x03"]) == 130
-  players.grid_cells(last_frame())
+  expect exit_code_after([keys, ctrl_c]) == 130
+  children.grid_cells(last_frame())
 }
 
 test "on any terminal, the walker's one ghost can be seen, and doesn't look like a mark" {
@@ -483,7 +486,7 @@ test "on any terminal, the walker's one ghost can be seen, and doesn't look like
 
 test "without colors, a ghost doesn't look like a mark even in a pose that's drawn with shades" {
   run_as_written()
-  cells = grid_on(each(Kind.no_color, :dumb), "d░·o{ctrl_n}{players.backspace}")
+  cells = grid_on(each(Kind.no_color, :dumb), "d░·o{ctrl_n}{backspace}")
   expect cells.size == 3 and cells[..2].all(mark => mark.look != cells[2].look)
 }
 

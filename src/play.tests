@@ -6,6 +6,7 @@ import extra/term_ui as ui
 import extra/tui { Frame }
 import ./app { App }
 import ./drawings { Character }
+import ./key_codes
 import ./paints
 import ./screens
 import ./turns { whole_turn }
@@ -15,12 +16,12 @@ import ./view
 const cast = ["abcd", "KLM", "vwxyz", "o", "ABCDEFGHIJKLMNOPQRSTUVWX", "pq"]
 
 table Key      | bytes: Str {
-  slower       | "\x1b[D"
-  faster       | "\x1b[C"
-  longer       | "\x1b[A"
-  shorter      | "\x1b[B"
-  much_longer  | "\x1b[5~"
-  much_shorter | "\x1b[6~"
+  slower       | key_codes.left
+  faster       | key_codes.right
+  longer       | key_codes.up
+  shorter      | key_codes.down
+  much_longer  | key_codes.page_up
+  much_shorter | key_codes.page_down
   reverse_spin | "r"
   match_ring   | "m"
   next_ring    | "\t"

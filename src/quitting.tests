@@ -1,7 +1,8 @@
 // What q does when there's a drawing to lose.
 import system { FakeDisk }
+import ./children { Child }
 import ./drawings
-import ./players { Child, backspace, ctrl_s, ctrl_z, escape, right, shift_right, up }
+import ./key_codes { backspace, ctrl_l, ctrl_s, ctrl_y, ctrl_z, escape, right, shift_right, up }
 
 with Fs, Disk, FileInfo, FileControl = FakeDisk.new()
 
@@ -14,7 +15,7 @@ test "q asks about a changed character, and any key but s or y only goes back" {
   child.press("q")
   expect child.is_asked() and child.sees("Not saved: walker")
   child.press(
-    each("n", "q", "e", "d", "?", " ", "+", "\t", "\r", "\x19", "\x0c", escape, up, ctrl_z, ctrl_s)
+    each("n", "q", "e", "d", "?", " ", "+", "\t", "\r", ctrl_y, ctrl_l, escape, up, ctrl_z, ctrl_s)
   )
   expect child.frame().runs() == before and not child.session.has_quit()
   child.press("q" + each("y", "Y"))

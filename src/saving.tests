@@ -3,9 +3,13 @@ import file_details
 import system { FakeDisk, FakeEnv }
 import tasks
 import extra/tui { Frame }
+import ./children { Child }
+import ./key_codes {
+  backspace, ctrl_n, ctrl_s, ctrl_y, ctrl_z, escape, left, right, shift_down, shift_left,
+  shift_right, shift_up, up,
+}
 import ./loading
 import ./paints
-import ./players { Child, backspace, ctrl_n, ctrl_s, ctrl_z, escape, left, right, up }
 import ./screens
 
 with Env = FakeEnv.new(), Fs, Disk, FileInfo, FileControl = FakeDisk.new()
@@ -61,9 +65,9 @@ fn rim_and_strip(screen: Frame) -> List<(Int, Int)> {
 test "a character that reaches the far corner resizes the table as its file would" {
   var child = Child.new()
   first = rim_and_strip(child.frame())
-  child.press("do{players.shift_left}{players.shift_up}")
+  child.press("do{shift_left}{shift_up}")
   expect child.marks() == [(1, 1, 'o')]
-  child.press(ctrl_n + players.shift_right.repeat(12) + players.shift_down.repeat(6))
+  child.press(ctrl_n + shift_right.repeat(12) + shift_down.repeat(6))
   child.press(save_as("far") + escape)
   expect file("far.txt") == "o\nnext\n\n\n\n\n\n           o\n"
 
@@ -82,7 +86,7 @@ test "a file is only replaced on y, and a folder never is" {
   expect child.sees("save it as: sam")
   child.press("\r")
   expect child.sees("sam.txt already exists. Replace it?")
-  child.press(each("n", "\r", " ", "\x19", escape, ctrl_s, ctrl_z))
+  child.press(each("n", "\r", " ", ctrl_y, escape, ctrl_s, ctrl_z))
   expect file("sam.txt") == "x" and not child.sees("Replace")
 
   child.press("{ctrl_s}box\ry")
@@ -242,8 +246,8 @@ table Stroke | keys: Str {
   enter      | "\r"
   back       | left
   rub_out    | backspace
-  slide_on   | players.shift_right
-  slide_down | players.shift_down
+  slide_on   | shift_right
+  slide_down | shift_down
   add_pose   | ctrl_n
   next_pose  | "\t"
   undo       | ctrl_z

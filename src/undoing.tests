@@ -1,8 +1,9 @@
 // Ctrl-Z, across several visits to the desk.
 import system { FakeDisk }
 import ./app { App }
+import ./children { Child }
 import ./drawings
-import ./players { Child, backspace, ctrl_d, ctrl_n, ctrl_s, ctrl_z, escape, shift_right }
+import ./key_codes { backspace, ctrl_d, ctrl_n, ctrl_s, ctrl_z, escape, shift_down, shift_right }
 
 with Fs, Disk, FileInfo, FileControl = FakeDisk.new()
 
@@ -66,7 +67,7 @@ table Stroke | keys: Str {
   rub_out    | backspace
   enter      | "\r"
   slide_on   | shift_right
-  slide_down | players.shift_down
+  slide_down | shift_down
   add_pose   | ctrl_n
   drop_pose  | ctrl_d
   next_pose  | "\t"

@@ -1,14 +1,8 @@
 // A Session runs the view with no terminal.
-import ./players
+import ./children
+import ./key_codes { down, escape, left, page_down, page_up, right, up }
 import ./screens
 import ./turns
-
-const up = "\x1b[A"
-const down = "\x1b[B"
-const right = "\x1b[C"
-const left = "\x1b[D"
-const page_up = "\x1b[5~"
-const page_down = "\x1b[6~"
 
 type Player { app: App, session: ui.Session }
 
@@ -172,7 +166,7 @@ test "the help fits the screen, and the dials stay put while it's open" {
   page = player.press("?")
   expect page.contains("how it works") and page.contains("Press Esc to go back.")
   _ = player.press(up + "+")
-  expect not player.press(each("\x1b", "?")).contains("how it works")
+  expect not player.press(each(escape, "?")).contains("how it works")
   expect player.screen() == Player.new().screen()
 }
 
@@ -222,16 +216,16 @@ test "a screen of any size can be drawn" (columns: u8, rows: u8) {
 }
 
 test "no key of the table's does anything behind the help" {
-  var child = players.Child.new()
+  var child = children.Child.new()
   before = child.frame().runs()
   child.press("?ednc1 ")
   expect child.sees("how it works")
-  child.press(players.escape)
+  child.press(escape)
   expect child.frame().runs() == before
 }
 
 test "a window that's too small still takes the table's keys, but doesn't open the desk" {
-  var child = players.Child.new()
+  var child = children.Child.new()
   child.session.resize((40, 10))
   child.press("-e")
   child.session.resize((80, 24))

@@ -7,22 +7,6 @@ import ./paints
 import ./screens
 import ./view
 
-pub const up = "\x1b[A"
-pub const down = "\x1b[B"
-pub const right = "\x1b[C"
-pub const left = "\x1b[D"
-pub const shift_up = "\x1b[1;2A"
-pub const shift_down = "\x1b[1;2B"
-pub const shift_right = "\x1b[1;2C"
-pub const shift_left = "\x1b[1;2D"
-pub const shift_tab = "\x1b[Z"
-pub const escape = "\x1b"
-pub const backspace = "\x7f"
-pub const ctrl_d = "\x04"
-pub const ctrl_n = "\x0e"
-pub const ctrl_s = "\x13"
-pub const ctrl_z = "\x1a"
-
 pub data Child { app: App, session: ui.Session }
 
 // The toy is paused.
