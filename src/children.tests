@@ -1,4 +1,4 @@
-// Plays the toy in a Session, and reads the desk back as a child would see it, for the other tests.
+// Plays the toy with no terminal, and reads the screen as a child would, for the other tests.
 import extra/term_ui as ui
 import extra/tui { Frame }
 import ./app { App }
@@ -9,10 +9,16 @@ import ./view
 
 pub data Child { app: App, session: ui.Session }
 
-// The toy is paused.
-pub fn Child.new(loaded: [Character] = [], size: (Int, Int) = (80, 24)) -> Child {
+// Starts the toy, and leaves it playing.
+pub fn Child.playing(loaded: [Character] = [], size: (Int, Int) = (80, 24)) -> Child {
   var child = Child { app: App.new(loaded), session: ui.Session.new(size) }
   _ = child.frame()
+  child
+}
+
+// Starts the toy, and pauses it.
+pub fn Child.new(loaded: [Character] = [], size: (Int, Int) = (80, 24)) -> Child {
+  var child = Child.playing(loaded, size)
   child.press(" ")
   child
 }
@@ -21,21 +27,27 @@ pub fn Child.frame(edit self) -> Frame {
   @session.render((edit provider) => with ui.View = edit provider { view.show(edit @app) })
 }
 
-pub fn Child.press(edit self, keys: Str) {
+pub fn Child.screen(edit self) -> Text { @frame().text() }
+
+pub fn Child.frame_after(edit self, keys: Str) -> Frame {
   @session.send_keys(keys, uses_alt: false)
-  _ = @frame()
+  @frame()
 }
+
+pub fn Child.screen_after(edit self, keys: Str) -> Text { @frame_after(keys).text() }
+
+pub fn Child.press(edit self, keys: Str) { _ = @frame_after(keys) }
 
 pub fn Child.wait(edit self, time: Duration) {
   @session.advance(time)
   _ = @frame()
 }
 
-pub fn Child.sees(edit self, words: Str) -> Bool { @frame().text().contains(words) }
+pub fn Child.sees(edit self, words: Str) -> Bool { @screen().contains(words) }
 
 // As `sees`, but the words may be wrapped onto several lines.
 pub fn Child.says(edit self, words: Str) -> Bool {
-  @frame().text().words().list().join(" ").contains(words)
+  @screen().words().list().join(" ").contains(words)
 }
 
 fn grid_corner(screen: Frame) -> (Int, Int) {

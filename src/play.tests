@@ -2,15 +2,14 @@
 //
 // The model knows nothing of gaps or predictions. It tries a flash, and looks at which figures
 // land nearest.
-import extra/term_ui as ui
 import extra/tui { Frame }
 import ./app { App }
+import ./children { Child }
 import ./drawings { Character }
 import ./key_codes
 import ./paints
 import ./screens
 import ./turns { whole_turn }
-import ./view
 
 // Each letter is a pose, and each character is named after its poses.
 const cast = ["abcd", "KLM", "vwxyz", "o", "ABCDEFGHIJKLMNOPQRSTUVWX", "pq"]
@@ -190,33 +189,28 @@ fn Model.expect_screen(self, screen: Frame) {
   expect screen.text().contains("flash every {(F64(@flash_ms) / 1000.0).to_fixed(3)} s")
 }
 
-fn render(edit session: ui.Session, edit app: App) -> Frame {
-  session.render((edit provider) => with ui.View = edit provider { view.show(edit app) })
-}
-
 fn play(steps: [Step]) {
   // The cast repeats, so that `c` never gets as far as the built-in characters.
   loaded = List
     .filled_by(100, i => cast[i % cast.size])
     .map(poses => Character.new(poses, poses.char_list().map(letter => ["{letter}"])))
-  var app = App.new(loaded), session = ui.Session.new((80, 24)), model = Model {}
+  var child = Child.playing(loaded), model = Model {}
   model.set_ring_count(3)
 
-  var screen = render(edit session, edit app)
+  var screen = child.frame()
   model.expect_screen(screen)
   for step in steps {
     match step {
       :press(key, presses) => for _ in 0..presses {
-        session.send_keys(key.bytes)
-        screen = render(edit session, edit app)
-        model.press(key, app)
+        screen = child.frame_after(key.bytes)
+        model.press(key, child.app)
       }
       :wait_for_flash => {
-        session.advance(Duration.from_ms(model.ms_to_flash else 60_000) - 1ms)
-        expect render(edit session, edit app).runs() == screen.runs()
+        child.wait(Duration.from_ms(model.ms_to_flash else 60_000) - 1ms)
+        expect child.frame().runs() == screen.runs()
 
-        session.advance(1ms)
-        screen = render(edit session, edit app)
+        child.wait(1ms)
+        screen = child.frame()
         if model.ms_to_flash is not none {
           model.flash()
           model.ms_to_flash = model.flash_ms
@@ -224,7 +218,7 @@ fn play(steps: [Step]) {
       }
     }
 
-    expect app.turntable.angle == model.angle
+    expect child.app.turntable.angle == model.angle
     model.expect_screen(screen)
   }
 }

@@ -43,7 +43,7 @@ test "a new character is saved, goes on the outer ring, and loads back" {
 
   child.press(escape)
   after = copy child.app.turntable
-  expect child.frame().text().lines()[0].contains("12 × sam") and child.sees("Walks in place")
+  expect child.screen().lines()[0].contains("12 × sam") and child.sees("Walks in place")
   expect after.rings[1..] == before.rings[1..] and after.strobe == before.strobe
   expect after.layout == before.layout and after.angle == before.angle
   child.press("c")
@@ -225,7 +225,7 @@ test "every word of the desk and its questions fits a window that the toy accept
   ] {
     if keys == "y" { Fs.free_bytes = 0 }
     child.press(keys)
-    said = child.frame().text().words().list().join(" ")
+    said = child.screen().words().list().join(" ")
     expect said.contains(last_words)
       and said.contains("try it on the table")
       and not said.contains("…")

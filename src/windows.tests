@@ -1,12 +1,10 @@
 // Rules for the whole screen, which hold for drawings and windows of any size.
-import extra/term_ui as ui
 import extra/tui { Color, Frame }
-import ./app { App }
+import ./children { Child }
 import ./drawings { Character }
 import ./paints
 import ./screens
 import ./strobe { Strobe }
-import ./view
 import ./words
 
 type Columns = Int where 1 <= it <= 12
@@ -18,15 +16,8 @@ fn Block.character(self) -> Character {
   Character.new("block", [List.filled(@rows, "#".repeat(@columns))])
 }
 
-type Toy { app: App, session: ui.Session }
-
-fn Toy.new(blocks: [Block], size: (Int, Int)) -> Toy {
-  Toy { app: App.new(blocks.map(block => block.character())), session: ui.Session.new(size) }
-}
-
-fn Toy.press(edit self, keys: Str) -> Frame {
-  @session.send_keys(keys)
-  @session.render((edit provider) => with ui.View = edit provider { view.show(edit @app) })
+fn child_with(blocks: [Block], size: (Int, Int)) -> Child {
+  Child.playing(blocks.map(block => block.character()), size)
 }
 
 // The strip begins at its pointer.
@@ -62,14 +53,14 @@ table Change  | key: Str {
 }
 
 fn expect_only_its_rings_change(blocks: [Block], change: Change) {
-  var toy = Toy.new(blocks, each((74, 20), (120, 50)))
-  before = toy.press(each("n", "n\t", "n\t\t", "n1"))
-  (chosen, ring_count) = (toy.app.selected, toy.app.turntable.rings.size)
-  after = toy.press(change.key)
+  var child = child_with(blocks, each((74, 20), (120, 50)))
+  before = child.frame_after(each("n", "n\t", "n\t\t", "n1"))
+  (chosen, ring_count) = (child.app.selected, child.app.turntable.rings.size)
+  after = child.frame_after(change.key)
 
   var changed: List<Color> = [paints.watched.color, paints.next.color]
   if change is :swap | :more | :fewer { changed.push(paints.clay(chosen).color) }
-  new_count = toy.app.turntable.rings.size
+  new_count = child.app.turntable.rings.size
   for index in min(ring_count, new_count)..max(ring_count, new_count) {
     changed.push(paints.clay(index).color)
   }
@@ -92,7 +83,7 @@ test "nothing else moves when the largest figure comes or goes" {
 }
 
 // Turns the dials from where they are, to these or the nearest that the keys can reach.
-fn Toy.set_dials(edit self, dials: Strobe) {
+fn Child.set_dials(edit self, dials: Strobe) {
   while @app.turntable.strobe.turn_tenths != dials.turn_tenths {
     @app.add_turn_time(i8((dials.turn_tenths - @app.turntable.strobe.turn_tenths).sign()))
   }
@@ -103,10 +94,10 @@ fn Toy.set_dials(edit self, dials: Strobe) {
 }
 
 // Text that doesn't fit ends in an ellipsis.
-fn Toy.expect_whole_words(edit self) {
-  frame = @press("")
+fn Child.expect_whole_words(edit self) {
+  frame = @frame()
   screen = frame.text()
-  help = @press("?").text()
+  help = @screen_after("?")
   if screen.contains("bigger") {
     expect help == screen
     return
@@ -135,52 +126,51 @@ test "a window has all the words whole, or else asks for more room" (
   columns: WindowColumns,
   rows: WindowRows,
 ) {
-  var toy = Toy.new([block], (columns, rows))
-  toy.set_dials(dials)
-  _ = toy.press(each("1", "2", "3"))
-  toy.expect_whole_words()
+  var child = child_with([block], (columns, rows))
+  child.set_dials(dials)
+  child.press(each("1", "2", "3"))
+  child.expect_whole_words()
 }
 
 test "the longest explanation is whole below poses of any height, in a window of any height" {
-  var toy = Toy.new([Block { columns: 1, rows: each(1..=6) }], (74, each(20..=28)))
-  toy.set_dials(Strobe { turn_tenths: 29, flash_ms: 1995 })
-  _ = toy.press(each("1", "2", "3") + "+".repeat(24) + "-")
-  explanation = words.explanation(toy.app.ring(), toy.app.turntable.strobe.step())
+  var child = child_with([Block { columns: 1, rows: each(1..=6) }], (74, each(20..=28)))
+  child.set_dials(Strobe { turn_tenths: 29, flash_ms: 1995 })
+  child.press(each("1", "2", "3") + "+".repeat(24) + "-")
+  explanation = words.explanation(child.app.ring(), child.app.turntable.strobe.step())
   expect tui.wrap([tui.Run { text: explanation }], 31).size == 6
-  toy.expect_whole_words()
+  child.expect_whole_words()
 }
 
 test "the main screen and the help offer drawing, in a window of any width" {
-  var toy = Toy.new([], (each(74..=92), 20))
-  screen = toy.press("").text()
+  var child = child_with([], (each(74..=92), 20))
+  screen = child.screen()
   expect screen.contains("e edit  d draw")
-    or (screen.contains("e d draw") and toy.press("").columns < 80)
+    or (screen.contains("e d draw") and child.frame().columns < 80)
   expect not screen.contains("…") and screen.contains("q quit")
-  help = toy.press("?").text()
+  help = child.screen_after("?")
   expect help.contains("edit the character") and help.contains("draw a new character")
 }
 
-fn Toy.with_poses(block: Block, pose_count: Int, size: (Int, Int)) -> Toy {
-  character = Character.new("block", List.filled(pose_count, block.character().poses[0]))
-  Toy { app: App.new([character]), session: ui.Session.new(size) }
+fn child_with_poses(block: Block, pose_count: Int, size: (Int, Int)) -> Child {
+  Child.playing([Character.new("block", List.filled(pose_count, block.character().poses[0]))], size)
 }
 
 test "the strip names the poses that a ring has no figures for, even at a tie" {
-  var toy = Toy.with_poses(Block { columns: 1, rows: 1 }, 8, (80, 24))
-  first = toy.press(" ").text()
+  var child = child_with_poses(Block { columns: 1, rows: 1 }, 8, (80, 24))
+  first = child.screen_after(" ")
   expect first.contains(" 8 × block") and not first.contains("more figures")
-  expect toy.press("-").text().contains("Pose 8 needs more figures.")
-  expect toy.press("-").text().contains("Poses 7-8 need more figures.")
-  tie = toy.press("--").text()
+  expect child.screen_after("-").contains("Pose 8 needs more figures.")
+  expect child.screen_after("-").contains("Poses 7-8 need more figures.")
+  tie = child.screen_after("--")
   expect tie.contains("Splits! Direction: ambiguous") and tie.contains("It could be either one.")
   expect tie.contains("Poses 5-8 need more figures.")
-  expect toy.press("++++").text() == first
+  expect child.screen_after("++++") == first
 }
 
 test "the smallest window names the poses that are left out of the largest character" {
-  var toy = Toy.with_poses(Block { columns: 12, rows: 6 }, 24, (74, 20))
-  expect toy.press(" 3" + "-".repeat(12)).text().contains("Poses 13-24 need more figures.")
-  toy.expect_whole_words()
+  var child = child_with_poses(Block { columns: 12, rows: 6 }, 24, (74, 20))
+  expect child.screen_after(" 3" + "-".repeat(12)).contains("Poses 13-24 need more figures.")
+  child.expect_whole_words()
 }
 
 // The numbers of the poses that are named on a line of the strip's own.
@@ -203,11 +193,11 @@ fn poses_said_to_be_left_out(screen: Frame) -> List<Int> {
   numbers
 }
 
-fn Toy.expect_every_pose_accounted_for(edit self) {
+fn Child.expect_every_pose_accounted_for(edit self) {
   ring = copy @app.ring()
   on_table = Set.of(List.filled_by(ring.count, figure => ring.pose_of(figure) + 1))
   numbers = List.filled_by(ring.character.poses.size, i => i + 1)
-  expect poses_said_to_be_left_out(@press("")) == numbers.filter(number => not on_table.has(number))
+  expect poses_said_to_be_left_out(@frame()) == numbers.filter(number => not on_table.has(number))
   @expect_whole_words()
 }
 
@@ -220,19 +210,19 @@ test "each of the chosen ring's poses is on the table, or else is named, and nev
   dials: Strobe,
   rows: WindowRows,
 ) {
-  var toy = Toy.with_poses(block, pose_count, (74, max(rows, 20)))
-  toy.set_dials(dials)
-  _ = toy.press("-".repeat(24) + "+".repeat(figure_count - 1) + each("1", "3", "2\t", "3\t\t---"))
-  toy.expect_every_pose_accounted_for()
+  var child = child_with_poses(block, pose_count, (74, max(rows, 20)))
+  child.set_dials(dials)
+  child.press("-".repeat(24) + "+".repeat(figure_count - 1) + each("1", "3", "2\t", "3\t\t---"))
+  child.expect_every_pose_accounted_for()
 }
 
 test "a pose that's left out is named beside the longest explanation, in a window of any height" {
-  var toy = Toy.with_poses(Block { columns: 1, rows: each(1..=6) }, 24, (74, each(20..=29)))
-  toy.set_dials(Strobe { turn_tenths: 29, flash_ms: 1995 })
-  screen = toy.press(each("1", "2", "3") + "-").text()
+  var child = child_with_poses(Block { columns: 1, rows: each(1..=6) }, 24, (74, each(20..=29)))
+  child.set_dials(Strobe { turn_tenths: 29, flash_ms: 1995 })
+  screen = child.screen_after(each("1", "2", "3") + "-")
 
   // The sentence on the poses' order only makes way once there's no other row to give up.
   expect screen.contains("Poses jumbled.")
     or (screen.lines().size == 20 and not screen.contains("──"))
-  toy.expect_every_pose_accounted_for()
+  child.expect_every_pose_accounted_for()
 }
