@@ -1,6 +1,5 @@
-import cli
 import file_details
-import system { FakeDisk, FakeEnv }
+import system { FakeDisk }
 import tasks
 import extra/tui { Frame }
 import ./children { Child }
@@ -8,21 +7,14 @@ import ./key_codes {
   backspace, ctrl_n, ctrl_s, ctrl_y, ctrl_z, escape, left, right, shift_down, shift_left,
   shift_right, shift_up, up,
 }
-import ./loading
 import ./paints
+import ./samples
 import ./screens
+import ./visits { Opening, Stroke }
 
-with Env = FakeEnv.new(), Fs, Disk, FileInfo, FileControl = FakeDisk.new()
+with Fs, Disk, FileInfo, FileControl = FakeDisk.new()
 
-data Arguments { files: List<cli.File> }
-
-Arguments is cli.Cli { files as "FILE" }
-
-fn started_with(file: Str) -> Child {
-  Env.arguments = [file]
-  arguments = cli.read<Arguments>("strobe") catch _ { panic("the name is good") }
-  Child.new(loading.load(arguments.files))
-}
+fn started_with(file: Str) -> Child { Child.new(samples.load_files([file])) }
 
 fn file(name: Str) -> Text? { Fs.files.get(name).map(bytes => bytes.utf8_lossy()) }
 
@@ -235,26 +227,11 @@ test "every word of the desk and its questions fits a window that the toy accept
   expect child.sees("any other key to go back.") and child.sees(long_name) and not child.sees("…")
 }
 
-table Stroke | keys: Str {
-  letter     | "o"
-  space      | " "
-  hard_space | "\u{a0}"
-  wide       | "🐸"
-  half_flag  | "🇫"
-  accent     | "\u{301}"
-  divider    | "\rnext"
-  enter      | "\r"
-  back       | left
-  rub_out    | backspace
-  slide_on   | shift_right
-  slide_down | shift_down
-  add_pose   | ctrl_n
-  next_pose  | "\t"
-  undo       | ctrl_z
-}
+// These tests say for themselves when to save.
+type DrawingStroke = Stroke where it is not :save
 
 test "whatever is saved loads back as the table shows it, with every mark that the desk had" (
-  strokes: List<Stroke>,
+  strokes: List<DrawingStroke>,
 ) {
   var child = Child.new()
   child.press("d!" + strokes.map(stroke => stroke.keys).join("") + ctrl_s)
@@ -343,26 +320,19 @@ fn loaded_from(names: [Text]) -> List<drawings.Character> {
   names.map(name => copy started_with("{name}.txt").app.ring().character)
 }
 
-table Visit | keys: Str {
-  draw      | "d"
-  change    | "e"
-  swap      | "ce"
-  next_ring | "\te"
-}
-
-type Strokes = List<Stroke> where it.size <= 8
-type Visits = List<(Visit, Strokes)> where 1 <= it.size <= 5
+type Strokes = List<DrawingStroke> where it.size <= 8
+type Visits = List<(Opening, Strokes)> where 1 <= it.size <= 5
 
 test "each file that s names loads as its character, and nothing else is written or replaced" (
-  visits: Visits,
+  plan: Visits,
   ends_at_desk: Bool,
 ) {
   for name in ["drawing", "drawing-3", "frog"] { Fs.files["{name}.txt"] = ['x'] }
   before = copy Fs.files
   var child = Child.new()
-  for index, (visit, strokes) in visits {
-    child.press(visit.keys + "!" + strokes.map(stroke => stroke.keys).join(""))
-    if ends_at_desk and index == visits.size - 1 { break }
+  for index, (opening, strokes) in plan {
+    child.press(opening.keys + "!" + strokes.map(stroke => stroke.keys).join(""))
+    if ends_at_desk and index == plan.size - 1 { break }
     child.press(escape)
     if child.app.desk is not none { break }
   }

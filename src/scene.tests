@@ -1,12 +1,9 @@
 import ./drawings { Character }
 import ./rings { Ring }
+import ./samples { table_of }
 import ./screens
 import ./strobe { Strobe }
 import ./turns { FigureCount }
-
-fn table_of(drawing: Str, count: FigureCount, dials: Strobe) -> Turntable {
-  Turntable.new(dials, [Ring.new(Character.new("test", drawings.read_poses(drawing)), count)])
-}
 
 fn frame_of(turntable: Turntable, size: (Int, Int) = (47, 22)) -> Frame {
   var frame = Frame.new(size)
@@ -105,20 +102,20 @@ test "poses stay lined up with each other, so that a figure can hop or lean" {
   expect find(picture(turntable), 'C') == (column + 2, row)
 }
 
-table Stroke | text: Str {
-  space      | " "
-  slash      | "/"
-  wide       | "猫"
-  accented   | "e\u{301}"
-  eyebrow    | " \u{361}"
+table Glyph | text: Str {
+  space     | " "
+  slash     | "/"
+  wide      | "猫"
+  accented  | "e\u{301}"
+  eyebrow   | " \u{361}"
 }
 
-type Strokes = List<Stroke> where it.size <= 6
-type Sketch = List<Strokes> where it.size <= 5
+type TypedLine = List<Glyph> where it.size <= 6
+type TypedPose = List<TypedLine> where it.size <= 5
 
-test "a pose is painted just as it was typed" (sketch: Sketch) {
+test "a pose is painted just as it was typed" (typed: TypedPose) {
   // The last line has no indent, so that there's no margin to cut off.
-  lines = sketch.map(strokes => strokes.map(stroke => stroke.text).join("")) + ["_"]
+  lines = typed.map(line => line.map(glyph => glyph.text).join("")) + ["_"]
   character = Character.new("test", drawings.read_poses(lines.join("\n")))
   var frame = Frame.new((character.columns, character.rows))
   draw_pose(edit frame, 0, 0, character.poses[0], paints.plain)

@@ -1,13 +1,10 @@
 import ./drawings { Character }
+import ./samples { table_of }
 import ./screens
 import ./strobe { Strobe }
 import ./turns { FigureCount }
 
 const letters = "A\nnext\nB\nnext\nC\nnext\nD"
-
-fn table_of(drawing: Str, count: FigureCount, dials: Strobe = Strobe {}) -> Turntable {
-  Turntable.new(dials, [Ring.new(Character.new("test", drawings.read_poses(drawing)), count)])
-}
 
 // The strip's lines, in the room that it has on a screen of 24 rows.
 fn lines_of(turntable: Turntable, selected: Size = 0) -> List<Text> {

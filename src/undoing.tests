@@ -4,6 +4,7 @@ import ./app { App }
 import ./children { Child }
 import ./drawings
 import ./key_codes { backspace, ctrl_d, ctrl_n, ctrl_s, ctrl_z, escape, shift_down, shift_right }
+import ./visits { Opening, Stroke }
 
 with Fs, Disk, FileInfo, FileControl = FakeDisk.new()
 
@@ -60,32 +61,10 @@ test "a visit that ends as it began changes no ring, but its changes can be undo
   expect child.marks()[0] == (1, 1, '!') and child.sees("pose 2 of 4")
 }
 
-table Stroke | keys: Str {
-  letter     | "o"
-  wide       | "猫"
-  space      | " "
-  rub_out    | backspace
-  enter      | "\r"
-  slide_on   | shift_right
-  slide_down | shift_down
-  add_pose   | ctrl_n
-  drop_pose  | ctrl_d
-  next_pose  | "\t"
-  undo       | ctrl_z
-  save       | ""
-}
-
-// What's pressed at the table, ending with the key that opens the desk.
-table Opening    | keys: Str {
-  same           | "e"
-  after_a_flash  | "ne"
-  next_ring      | "\te"
-  next_character | "ce"
-  ring_back      | "13\te"
-  new            | "d"
-}
-
-type Strokes = List<Stroke> where it.size <= 8
+// Every visit here has to end with Esc, which a row that says next or a pose with only no-break
+// spaces would stop.
+type HarmlessStroke = Stroke where it is not :divider | :hard_space
+type Strokes = List<HarmlessStroke> where it.size <= 8
 type Visits = List<(Opening, Strokes)> where it.size <= 6
 
 // Every pose on the desk, with its margin, and where the child is among them.
@@ -100,13 +79,12 @@ fn Child.sight(edit self) -> Sight {
 // `trail` has what was seen just before each change to this character that hasn't been undone.
 fn Child.make(edit self, stroke: Stroke, edit trail: List<Sight>) {
   before = @sight()
+  @press(stroke.keys)
   if stroke is :save {
-    @press(ctrl_s)
     if @sees("save it as") { @press("{backspace.repeat(20)}{Fs.files.size}\r") }
     return
   }
 
-  @press(stroke.keys)
   if stroke is :undo {
     expect @sight() == (trail.pop() else before)
   } else if @sight().poses != before.poses {
@@ -115,9 +93,9 @@ fn Child.make(edit self, stroke: Stroke, edit trail: List<Sight>) {
 }
 
 // Each character is known by its place in the cast, which `c` moves a ring along.
-test "every change to a character can be undone, and undoing touches no other" (visits: Visits) {
+test "every change to a character can be undone, and undoing touches no other" (plan: Visits) {
   var child = Child.new(), trails = List.filled(4, List<Sight>()), on_ring = [0, 1, 2]
-  for (opening, strokes) in visits {
+  for (opening, strokes) in plan {
     child.press(opening.keys)
     edit index = on_ring[child.app.selected]
     if opening is :next_character { index = (index + 1) % trails.size }
