@@ -1,4 +1,5 @@
 // Types into the built program, PROGRAM, on a terminal of its own, and checks what it draws.
+// Each scene that needs files makes them in a folder of its own.
 import exec
 import file_details
 import io
@@ -6,6 +7,13 @@ import net
 import settings
 import tasks
 import extra/tui
+
+const right = "\x1b[C"
+const page_down = "\x1b[6~"
+const escape = "\x1b"
+const ctrl_n = "\x0e"
+const ctrl_s = "\x13"
+const ctrl_z = "\x1a"
 
 // Plays the program's output on `screen`, which is a terminal emulator, until that shows `text`.
 fn wait_for(terminal: net.Conn, edit screen: tui.Pane, text: Str) {
@@ -33,6 +41,17 @@ fn start(command: exec.Command, size: (u16, u16), folder: Path = ".") -> exec.Ch
   child
 }
 
+// Types the keys that make the program quit, and returns the rest of its output.
+fn finish(take child: exec.Child, terminal: net.Conn, keys: Str) -> List<u8> {
+  terminal.add(keys.bytes)
+
+  // Read to the end, since it can't end while the terminal's buffer is full.
+  var rest = List<u8>()
+  while tasks.limit_waits(10s, () => terminal.next()) is some(output) { rest.extend(output) }
+  if not exec.wait_for_end(child) is :exited(0) { panic("it didn't end cleanly") }
+  rest
+}
+
 // Starts the program, and types each group of keys once the one before it has had its effect.
 // Returns what's left on the terminal after `last_keys`.
 fn play(
@@ -50,11 +69,7 @@ fn play(
     wait_for(terminal, edit screen, expected)
   }
 
-  terminal.add(last_keys.bytes)
-
-  // Read to the end, since it can't end while the terminal's buffer is full.
-  while tasks.limit_waits(10s, () => terminal.next()) is some(output) { _ = screen.push(output) }
-  if not exec.wait_for_end(child) is :exited(0) { panic("it didn't end cleanly") }
+  _ = screen.push(finish(child, terminal, last_keys))
   screen.frame(0).text().trim()
 }
 
@@ -74,86 +89,117 @@ fn watch_walkers(command: exec.Command, bytes_per_second: Int, stall: Duration) 
     if poses_in(sent).size >= 4 { _ = tasks.sleep(replace(edit stall_left, 0s)) }
   }
 
-  terminal.add("q".bytes)
-  while tasks.limit_waits(10s, () => terminal.next()) is some(output) { sent.extend(output) }
-  if not exec.wait_for_end(child) is :exited(0) { panic("it didn't end cleanly") }
-
+  sent.extend(finish(child, terminal, "q"))
   poses = poses_in(sent)
   if poses != List.filled_by(poses.size, i => i % 4 + 1) { panic("the poses came as {poses}") }
 }
 
-fn main() {
-  program = settings.program("PROGRAM") else panic("PROGRAM isn't set")
-  watch_walkers("{program}", 11_520, 0s)
-  watch_walkers("{program}", 100_000_000, 3s)
+// The file of a character that's as large as one can be, and is all of one mark.
+fn largest_text(mark: Str) -> Text {
+  List.filled(24, "{mark.repeat(12)}\n".repeat(6)).join("next\n")
+}
 
-  _ = play("{program}", (80, 24), [
+// The keys that draw that character, from the table.
+fn largest_keys(mark: Str) -> Text { "d" + "{mark.repeat(12)}\r".repeat(6) + ctrl_n.repeat(23) }
+
+fn try_each_illusion(program: exec.Command) {
+  _ = play(program, (80, 24), [
     ("", "Walks in place"),
     ("", "now #3"),
     ("-", "Crawls backward"),
     ("-----", "Direction: ambiguous"),
     ("m", "Walks in place"),
   ])
+}
 
-  // Three full rings of the largest character, at the fastest flash, go through every pose.
-  pose = "############\n".repeat(6)
-  io.save("wall.txt", "{pose}next\n".repeat(24))
-  _ = play("{program} wall.txt wall.txt wall.txt", (240, 70), [
+// Three full rings of the largest character, at the fastest flash, go through every pose.
+fn spin_the_largest_rings(program: exec.Command) {
+  io.make_folders("spin")
+  io.save("spin/wall.txt", largest_text("#") + "next\n")
+  steps: List<(Str, Str)> = [
     ("", "24 × wall"),
-    ("\x1b[6~".repeat(3), "flash every 0.040 s"),
-    ("\x1b[C".repeat(26), "one turn in 1.0 s"),
+    (page_down.repeat(3), "flash every 0.040 s"),
+    (right.repeat(26), "one turn in 1.0 s"),
     ("", "now #24"),
-  ])
+  ]
 
-  // The largest character is drawn by hand and saved. A terminal would stop at Ctrl-S or Ctrl-Z.
-  typed_pose = "############\r".repeat(6)
-  _ = play("{program}", (74, 20), [
+  _ = play("{program} wall.txt wall.txt wall.txt", (240, 70), steps, folder: "spin")
+}
+
+// A terminal that wasn't set up for them would stop at Ctrl-S or Ctrl-Z.
+fn draw_and_save_the_largest_character(program: exec.Command) {
+  io.make_folders("draw")
+  io.save("draw/wall.txt", "o")
+  steps: List<(Str, Str)> = [
     ("", "Walks in place"),
-    ("d{typed_pose}{"\x0e".repeat(23)}", "pose 24 of 24"),
+    (largest_keys("#"), "pose 24 of 24"),
     ("!", "###########!"),
-    ("\x1a\x13wall\r", "wall.txt already exists"),
+    ("{ctrl_z}{ctrl_s}wall\r", "wall.txt already exists"),
     ("y", "Saved as wall.txt"),
-    ("\x1b", "12 × wall"),
-  ])
+    (escape, "12 × wall"),
+  ]
 
-  if io.read_text("wall.txt") != List.filled(24, copy pose).join("next\n") {
-    panic("it saved wrongly")
-  }
+  _ = play(program, (74, 20), steps, folder: "draw")
 
-  // The limits in package.stet mustn't refuse a link from the folder that the toy saves in.
-  io.make_folders("club")
-  io.rename("wall.txt", "club/wall.txt")
-  file_details.make_symlink("club/wall.txt", "linked.txt")
-  _ = play("{program} linked.txt", (80, 24), [("", "24 × linked")])
+  if io.read_text("draw/wall.txt") != largest_text("#") { panic("it saved wrongly") }
+}
 
-  // A file that's named may be outside the starting folder, but a link can't lead out to it.
-  io.save("cat.txt", "o")
-  _ = play("{program} ../cat.txt", (80, 24), [("", "12 × cat")], folder: "club")
-  file_details.make_symlink("../cat.txt", "club/out.txt")
-  refused = exec.run("{program} out.txt", exec.Start { folder: "club" })
+// The limits in package.stet mustn't refuse a link from the folder that the toy saves in.
+fn load_through_a_link(program: exec.Command) {
+  io.make_folders("link/club")
+  io.save("link/club/wall.txt", largest_text("#"))
+  file_details.make_symlink("club/wall.txt", "link/linked.txt")
+  _ = play("{program} linked.txt", (80, 24), [("", "24 × linked")], folder: "link")
+}
+
+// A file that's named may be outside the starting folder, but a link can't lead out to it.
+fn load_from_outside_the_folder(program: exec.Command) {
+  io.make_folders("outside/club")
+  io.save("outside/cat.txt", "o")
+  _ = play("{program} ../cat.txt", (80, 24), [("", "12 × cat")], folder: "outside/club")
+
+  file_details.make_symlink("../cat.txt", "outside/club/out.txt")
+  refused = exec.run("{program} out.txt", exec.Start { folder: "outside/club" })
   if refused.status is not :exited(1) or not refused.error.contains("access is denied") {
     panic("it read through a link that leads out of its folder")
   }
+}
 
-  // Twelve of the largest characters are saved by s, past links that the limits won't follow.
-  file_details.make_symlink("../cat.txt", "club/drawing.txt")
-  drawings = ["a", "b", "c", "d", "e", "f", "g", "h", "i", "j", "k", "l"]
-  keys = drawings.map(mark => "d{typed_pose.replace("#", mark)}{"\x0e".repeat(23)}")
+// Twelve of the largest characters are saved by s, past a link that the limits won't follow.
+fn save_on_the_way_out(program: exec.Command) {
+  io.make_folders("quit/club")
+  io.save("quit/cat.txt", "o")
+  file_details.make_symlink("../cat.txt", "quit/club/drawing.txt")
+
+  marks = ["a", "b", "c", "d", "e", "f", "g", "h", "i", "j", "k", "l"]
+  keys = marks.map(mark => largest_keys(mark))
   var steps: List<(Str, Str)> = [("", "Walks in place")]
   for typed in keys {
-    steps.extend([(typed, "pose 24 of 24"), ("\x1b", "12 × unnamed")])
+    steps.extend([(typed, "pose 24 of 24"), (escape, "12 × unnamed")])
   }
 
-  left = play("{program}", (74, 20), steps, folder: "club", last_keys: "qs")
-  if left.lines().size != drawings.size or io.read_text("cat.txt") != "o" {
+  left = play(program, (74, 20), steps, folder: "quit/club", last_keys: "qs")
+  if left.lines().size != marks.size or io.read_text("quit/cat.txt") != "o" {
     panic("it left {left}")
   }
 
-  for index, mark in drawings {
+  for index, mark in marks {
     name = "drawing-{index + 2}.txt"
-    text = List.filled(24, pose.replace("#", mark)).join("next\n")
-    if left.lines()[index].trim() != "Saved {name}" or io.read_text("club/{name}") != text {
+    saved = io.read_text("quit/club/{name}")
+    if left.lines()[index].trim() != "Saved {name}" or saved != largest_text(mark) {
       panic("it saved {name} wrongly, and left {left}")
     }
   }
+}
+
+fn main() {
+  program = settings.program("PROGRAM") else panic("PROGRAM isn't set")
+  watch_walkers(program, 11_520, 0s)
+  watch_walkers(program, 100_000_000, 3s)
+  try_each_illusion(program)
+  spin_the_largest_rings(program)
+  draw_and_save_the_largest_character(program)
+  load_through_a_link(program)
+  load_from_outside_the_folder(program)
+  save_on_the_way_out(program)
 }
