@@ -1,6 +1,7 @@
 // Which views main sends, and when, to a terminal that's slow or stalls.
 import tasks
 import extra/tui
+import ./key_codes { left, page_down, right }
 import ./main { Kind, name_file, run_toy }
 
 with main
@@ -129,4 +130,20 @@ test "the toy plays on behind the help, though those flashes draw nothing" {
   load_24_poses()
   for time in [200ms, 1100ms] { Stdin.after(time, "?") }
   expect views_for(1300ms, fast).map(view => view.0) == [1, 2, 8, 9]
+}
+
+test "n flashes in a window that's too small, though the timed flashes there draw nothing" {
+  load_24_poses()
+  (Terminal.columns, Terminal.rows) = (40, 10)
+  Stdin.after(200ms, "n")
+  Terminal.after(500ms, 80, 24)
+  Signals.after(500ms, :winch)
+  expect views_for(1s, fast).map(view => view.0) == [3]
+}
+
+test "n doesn't wait for a timed flash that turned the table right round, and so drew nothing" {
+  load_24_poses()
+  Stdin.after(10ms, right.repeat(35) + page_down)  // a turn and a flash in every 0.1 s
+  Stdin.after(1020ms, left + "n")
+  expect views_for(2s, fast).map(view => view.0) == [1, 13]
 }
