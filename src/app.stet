@@ -30,7 +30,7 @@ pub type App {
   claim @selected < @turntable.rings.size
 
   // **Only a flash turns the table.** This and the next two cover any action that's added later.
-  claim every method except [flash, flash_once] { @turntable.angle == old @turntable.angle }
+  claim every method except [flash] { @turntable.angle == old @turntable.angle }
 
   // **Still figures.** They only change when a child asks for other figures or rings, or draws.
   claim every method except [
@@ -43,14 +43,7 @@ pub type App {
   ] { have_same_figures(@turntable.rings, old @turntable.rings) }
 
   // Even then, the rings that weren't chosen stay as they are. A drawing may be on several.
-  claim every method except [
-    flash,
-    flash_once,
-    set_ring_count,
-    leave_desk,
-    keep_save,
-    put_on_table,
-  ] {
+  claim every method except [flash, set_ring_count, leave_desk, keep_save, put_on_table] {
     @turntable.rings.size == old @turntable.rings.size and every i, ring in @turntable.rings {
       i == old @selected or ring == (old @turntable.rings)[i]
     }
@@ -107,13 +100,6 @@ pub fn App.select_next_ring(edit self) { @selected = (@selected + 1) % @turntabl
 pub fn App.toggle_pause(edit self) { @is_paused = not @is_paused }
 
 pub fn App.pause(edit self) { @is_paused = true }
-
-pub fn App.flash_once(edit self) {
-  claim @turntable.angle == turns.moved(old @turntable.angle, old @turntable.strobe.step())
-
-  @pause()
-  @flash()
-}
 
 pub fn App.add_turn_time(edit self, tenths: i8) { @turntable.strobe.add_turn_time(tenths) }
 

@@ -23,8 +23,9 @@ pub fn Child.new(loaded: [Character] = [], size: (Int, Int) = (80, 24)) -> Child
   child
 }
 
+// Here every view counts as sent at once. main_pacing.tests has the terminals that fall behind.
 pub fn Child.frame(edit self) -> Frame {
-  @session.render((edit provider) => with ui.View = edit provider { view.show(edit @app) })
+  @session.render((edit provider) => with ui.View = edit provider { view.show(edit @app, :sent) })
 }
 
 pub fn Child.screen(edit self) -> Text { @frame().text() }

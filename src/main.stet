@@ -45,14 +45,6 @@ Options is cli.Cli { files as "FILE" }
 // How long the program has to finish after a signal such as SIGTERM.
 const time_to_stop = 5s
 
-fn show_at_terminal_pace(edit app: App) {
-  angle = app.turntable.angle
-  view.show(edit app, Backlog.delivery())
-
-  // The other way to turn the table is n, which pauses the toy.
-  if app.turntable.angle != angle and not app.is_paused { Backlog.add_view() }
-}
-
 // Takes over the terminal, runs the view until it ends, and then puts the terminal back.
 fn run_on_screen(edit app: App) -> ui.Ending {
   (ending, received) = terminal.full_screen(time_to_stop, screen => with ScreenIo = screen.io() {
@@ -60,7 +52,7 @@ fn run_on_screen(edit app: App) -> ui.Ending {
     with Backlog = pacing.Tally.new() {
       with ScreenIo = pacing.WatchedScreen {} {
         ui.run(edit app, (edit draft, edit provider) => with ui.View = edit provider {
-          show_at_terminal_pace(edit draft)
+          view.show(edit draft, Backlog.delivery())
         })
       }
     }

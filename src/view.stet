@@ -24,7 +24,7 @@ const full_keys_columns = 89
 const both_drawing_keys_columns = 80
 
 // This runs again after every key or timer, so the state only changes inside a handler.
-pub fn show(edit app: App, delivery: Delivery = :sent) {
+pub fn show(edit app: App, delivery: Delivery) {
   // **Held views.** The table only turns at the strobe's beat, or when n asks for one flash.
   claim app.turntable.angle == old app.turntable.angle
     or (not old app.is_paused and ui.every returned true)
@@ -73,10 +73,7 @@ pub fn show(edit app: App, delivery: Delivery = :sent) {
     }
   }))
 
-  // A beat is one flash even if it comes late, so a slow terminal can't spoil the illusion. The
-  // timer is dropped while a view is stuck, and so it starts on a whole interval afterward.
-  is_playing = not app.is_paused and app.desk is none and delivery is not :stuck
-  if is_playing and ui.every("flash", app.turntable.strobe.interval()) { app.flash() }
+  pacing.keep_beat(edit app, delivery)
 
   if app.quitting is not :no { return handle_quit_answer(edit app) }
   if app.desk is not none and has_room { return handle_desk_keys(edit app) }
@@ -92,13 +89,8 @@ pub fn show(edit app: App, delivery: Delivery = :sent) {
 
   handle_toy_keys(edit app)
 
-  // If a timed flash's view is still to be shown, that's the one flash that n asks for.
   if is_typed("nN") {
-    if delivery is :stuck or (delivery is :unsent and has_room) {
-      app.pause()
-    } else {
-      app.flash_once()
-    }
+    pacing.pause_after_one_flash(edit app, delivery, is_table_showing: has_room)
   }
 
   if has_room and is_typed("eE") { app.edit_character() }
