@@ -3,11 +3,12 @@ import extra/term_ui as ui
 import extra/tui { Frame, Key, Mods, Style }
 import ./desks { Desk }
 import ./drawings { max_pose_columns, max_pose_rows }
+import ./keys
 import ./paints { Looks }
 import ./saving
 import ./sketches { Sketch }
 
-const keys = [
+const hints = [
   ("Type", "draw a mark"),
   ("← → ↑ ↓", "move the cursor"),
   ("Enter", "start the next row"),
@@ -37,7 +38,7 @@ pub fn show(desk: Desk, looks: Looks) {
 
     ui.column(
       width: :fill,
-      () => for (key, meaning) in keys {
+      () => for (key, meaning) in hints {
         ui.row(() => {
           ui.label(key, style: paints.key, width: :fixed(15))
           ui.label(meaning)
@@ -125,7 +126,7 @@ pub fn press(edit desk: Desk, key: Key, mods: Mods) -> Bool {
   is_on_typed_cell = replace(edit desk.is_on_typed_cell, false)
   match replace(edit desk.message, :nothing) {
     :naming(typed) => press_in_name(edit desk, typed, key, mods)
-    :replacing(name) => if is_yes(key, mods) { saving.save_over(edit desk, name) }
+    :replacing(name) => if keys.answer(key, mods) is :yes { saving.save_over(edit desk, name) }
     _ if (key, mods) is (:escape, :plain) => return true
     else => press_on_grid(edit desk, key, mods, is_on_typed_cell)
   }
@@ -160,12 +161,6 @@ fn press_on_grid(edit desk: Desk, key: Key, mods: Mods, is_on_typed_cell: Bool) 
     (_, :shift) if direction(key) is some((down, right)) => desk.slide(down, right)
     else => {}
   }
-}
-
-pub fn is_yes(key: Key, mods: Mods) -> Bool {
-  claim result == ((key, mods) is (:char('y'), :plain) | (:char('Y'), :plain))
-
-  key is :char('y' | 'Y') and mods is :plain
 }
 
 // Some terminals send Ctrl-H for it.

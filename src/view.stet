@@ -1,11 +1,13 @@
 // What the screen shows, and what each key does.
 import extra/term_ui as ui
-import extra/tui { Key, Mods, Run, Style }
+import extra/tui { Run, Style }
 import ./app { App }
 import ./desk_view
 import ./help
+import ./keys { is_typed, take_every_key }
 import ./pacing { Delivery }
 import ./paints
+import ./quit_view
 import ./saving
 import ./scene
 import ./strip
@@ -47,21 +49,25 @@ pub fn show(edit app: App, delivery: Delivery) {
   claim before ui.quit() {
     (old app).is_all_saved()
       or last saving.save_all(_) returned _
-      or (old app.quitting is :asking and last desk_view.is_yes(_, _) returned true)
+      or (old app.quitting is :asking and last keys.answer(_, _) returned :yes)
   }
 
   // **Only when asked.** Everything is only saved at an s to that question.
   claim before saving.save_all(_) {
-    old app.quitting is :asking and last is_save(_, _) returned true
+    old app.quitting is :asking and last keys.answer(_, _) returned :save
   }
 
   var has_room = true
   ui.column(height: :fill, style: paints.plain, () => ui.with_size((columns, rows) => {
     has_room = columns >= min_columns and rows >= min_rows
     if app.quitting is :failed(name, reason) {
-      ui.column(width: :at_most(76), padding: (2, 0), () => show_failed_save(name, reason))
+      ui.column(
+        width: :at_most(76),
+        padding: (2, 0),
+        () => quit_view.show_failed_save(name, reason),
+      )
     } else if app.quitting is :asking {
-      ui.column(width: :at_most(76), padding: (2, 0), () => show_quit_question(app))
+      ui.column(width: :at_most(76), padding: (2, 0), () => quit_view.show_question(app))
     } else if not has_room {
       ui.text("Please make the window bigger, to 80 by 24 or more. Press q to quit.")
     } else if app.desk is some(desk) {
@@ -75,13 +81,11 @@ pub fn show(edit app: App, delivery: Delivery) {
 
   pacing.keep_beat(edit app, delivery)
 
-  if app.quitting is not :no { return handle_quit_answer(edit app) }
+  if app.quitting is :asking { return quit_view.handle_answer(edit app) }
+  if app.quitting is :failed(_, _) { return quit_view.go_back_at_any_key(edit app) }
   if app.desk is not none and has_room { return handle_desk_keys(edit app) }
 
-  if is_typed("qQ") {
-    if app.unsaved_names().is_empty() { ui.quit() } else { app.quitting = :asking }
-  }
-
+  quit_view.handle_quit_key(edit app)
   if app.desk is not none { return }
   if is_typed("?hH") { app.is_showing_help = not app.is_showing_help }
   if ui.is_pressed(:escape) { app.is_showing_help = false }
@@ -105,45 +109,6 @@ fn show_toy(app: App, columns: Size) {
 
   dials_line(app, columns)
   keys_line(app, columns)
-}
-
-fn show_quit_question(app: App) {
-  ui.label("")
-  ui.text("You have changes that aren't saved.", style: paints.key)
-  ui.text("Press s to save them and quit, or y to quit and lose them.")
-  ui.text("Press any other key to go back.")
-  ui.label("")
-  ui.text("Not saved: {app.unsaved_names().join(", ")}", style: paints.faint)
-}
-
-fn show_failed_save(name: Str, reason: Str) {
-  ui.label("")
-  ui.text("Couldn't save {name}.txt: {reason}.", style: paints.key)
-  ui.text("Press any key to go back.")
-}
-
-fn handle_quit_answer(edit app: App) {
-  take_every_key((key, mods) => match app.quitting {
-    :asking if desk_view.is_yes(key, mods) => ui.quit()
-    :asking if is_save(key, mods) => save_and_quit(edit app)
-    else => app.quitting = :no
-  })
-}
-
-fn is_save(key: Key, mods: Mods) -> Bool {
-  claim result == ((key, mods) is (:char('s'), :plain) | (:char('S'), :plain))
-
-  key is :char('s' | 'S') and mods is :plain
-}
-
-fn save_and_quit(edit app: App) {
-  names = saving.save_all(edit app) catch e {
-    app.quitting = :failed(e.name, e.reason)
-    return
-  }
-
-  app.quitting = :saved(names)
-  ui.quit()
 }
 
 fn handle_toy_keys(edit app: App) {
@@ -173,19 +138,6 @@ fn handle_desk_keys(edit app: App) {
   })
 }
 
-// Ctrl-C is left to quit, and Ctrl-L goes on to redraw the screen.
-fn take_every_key(press: fn(Key, Mods)) {
-  ui.intercept_keys(event => {
-    :key(key, mods) = event else return false
-    if (key, mods) is (:char('c'), :ctrl) { return false }
-    press(key, mods)
-    (key, mods) is not (:char('l'), :ctrl)
-  })
-}
-
-// Each key is listed with its shifted form, so that Shift and Caps Lock don't matter.
-fn is_typed(keys: Str) -> Bool { keys.char_list().any(key => ui.is_pressed(:char(key))) }
-
 fn dials_line(app: App, columns: Size) {
   strobe = app.turntable.strobe
   arrow = words.spin_arrow(strobe.is_clockwise)
@@ -200,7 +152,7 @@ fn dials_line(app: App, columns: Size) {
 
 fn keys_line(app: App, columns: Size) {
   is_wide = columns >= full_keys_columns
-  var keys: List<(Text, Text)> = [
+  var hints: List<(Text, Text)> = [
     ("Tab", "ring"),
     ("c", if is_wide { "character" } else { "swap" }),
     ("m", "match"),
@@ -209,17 +161,17 @@ fn keys_line(app: App, columns: Size) {
   ]
 
   if columns >= both_drawing_keys_columns {
-    keys.extend([("e", "edit"), ("d", "draw")])
+    hints.extend([("e", "edit"), ("d", "draw")])
   } else {
-    keys.push(("e d", "draw"))
+    hints.push(("e d", "draw"))
   }
 
-  key_line(paints.faint, keys + [("?", "help"), ("q", "quit")])
+  key_line(paints.faint, hints + [("?", "help"), ("q", "quit")])
 }
 
-fn key_line(style: Style, keys: [(Text, Text)]) {
+fn key_line(style: Style, hints: [(Text, Text)]) {
   var runs = List<Run>()
-  for (key, meaning) in keys {
+  for (key, meaning) in hints {
     runs.push(Run { text: if runs.is_empty() { " {key}" } else { "  {key}" }, style: paints.key })
     runs.push(Run { text: " {meaning}", style })
   }
