@@ -1,29 +1,41 @@
-// What the screen shows, and what each key does.
+// Which screen is up, and so what's drawn and where each key goes.
 import extra/term_ui as ui
-import extra/tui { Run, Style }
 import ./app { App }
 import ./desk_view
 import ./help
-import ./keys { is_typed, take_every_key }
+import ./keys
 import ./pacing { Delivery }
 import ./paints
 import ./quit_view
 import ./saving
-import ./scene
-import ./strip
-import ./turntable
-import ./words
+import ./table_view
 
 // In less room than this, the figures pile up or the help and quit keys are cut off.
 const min_columns = 74
 const min_rows = 20
 
-// In a narrower window than this, the line of dials leaves out the word "spin".
-const full_dials_columns = 79
+const help_keys: Str = "?hH"
 
-// In narrower windows than these, the line of keys has shorter words, and then has e and d as one.
-const full_keys_columns = 89
-const both_drawing_keys_columns = 80
+// Where the child is, behind any question.
+type Page = table | help | desk
+
+type Screen = showing(Page) | too_small_for(Page) | quit_question | failed_save
+
+fn screen_for(app: App, has_room: Bool) -> Screen {
+  page: Page = if app.desk is not none {
+    :desk
+  } else if app.is_showing_help {
+    :help
+  } else {
+    :table
+  }
+
+  match app.quitting {
+    :asking => :quit_question
+    :failed(_, _) => :failed_save
+    :no | :saved(_) => if has_room { :showing(page) } else { :too_small_for(page) }
+  }
+}
 
 // This runs again after every key or timer, so the state only changes inside a handler.
 pub fn show(edit app: App, delivery: Delivery) {
@@ -57,124 +69,52 @@ pub fn show(edit app: App, delivery: Delivery) {
     old app.quitting is :asking and last keys.answer(_, _) returned :save
   }
 
-  var has_room = true
+  // The window's size is only known while it's being laid out.
+  var screen = screen_for(app, has_room: true)
   ui.column(height: :fill, style: paints.plain, () => ui.with_size((columns, rows) => {
-    has_room = columns >= min_columns and rows >= min_rows
-    if app.quitting is :failed(name, reason) {
-      ui.column(
-        width: :at_most(76),
-        padding: (2, 0),
-        () => quit_view.show_failed_save(name, reason),
-      )
-    } else if app.quitting is :asking {
-      ui.column(width: :at_most(76), padding: (2, 0), () => quit_view.show_question(app))
-    } else if not has_room {
-      ui.text("Please make the window bigger, to 80 by 24 or more. Press q to quit.")
-    } else if app.desk is some(desk) {
-      ui.column(width: :at_most(76), padding: (2, 0), () => desk_view.show(desk, app.looks))
-    } else if app.is_showing_help {
-      ui.column(width: :at_most(76), padding: (2, 0), () => help.show(app.looks))
-    } else {
-      show_toy(app, columns)
-    }
+    screen = screen_for(app, has_room: columns >= min_columns and rows >= min_rows)
+    draw(screen, app, columns)
   }))
 
   pacing.keep_beat(edit app, delivery)
+  handle_keys(screen, edit app, delivery)
+}
 
-  if app.quitting is :asking { return quit_view.handle_answer(edit app) }
-  if app.quitting is :failed(_, _) { return quit_view.go_back_at_any_key(edit app) }
-  if app.desk is not none and has_room { return handle_desk_keys(edit app) }
-
-  quit_view.handle_quit_key(edit app)
-  if app.desk is not none { return }
-  if is_typed("?hH") { app.is_showing_help = not app.is_showing_help }
-  if ui.is_pressed(:escape) { app.is_showing_help = false }
-  if app.is_showing_help { return }
-
-  handle_toy_keys(edit app)
-
-  if is_typed("nN") {
-    pacing.pause_after_one_flash(edit app, delivery, is_table_showing: has_room)
+fn draw(screen: Screen, app: App, columns: Size) {
+  match screen {
+    :showing(:table) => table_view.show(app, columns)
+    :showing(:help) => with_margins(() => help.show(app.looks))
+    :showing(:desk) => if app.desk is some(desk) {
+      with_margins(() => desk_view.show(desk, app.looks))
+    }
+    :too_small_for(_) =>
+      ui.text("Please make the window bigger, to 80 by 24 or more. Press q to quit.")
+    :quit_question => with_margins(() => quit_view.show_question(app))
+    :failed_save => if app.quitting is :failed(name, reason) {
+      with_margins(() => quit_view.show_failed_save(name, reason))
+    }
   }
-
-  if has_room and is_typed("eE") { app.edit_character() }
-  if has_room and is_typed("dD") { app.draw_new_character() }
 }
 
-fn show_toy(app: App, columns: Size) {
-  ui.row(height: :fill, gap: 1, padding: (1, 0), () => {
-    ui.canvas((edit frame) => scene.draw(edit frame, app.turntable, app.selected, app.looks))
-    strip.show(app.turntable, app.selected, app.looks)
-  })
+fn with_margins(children: fn()) { ui.column(width: :at_most(76), padding: (2, 0), children) }
 
-  dials_line(app, columns)
-  keys_line(app, columns)
-}
-
-fn handle_toy_keys(edit app: App) {
-  if ui.is_pressed(:left) { app.add_turn_time(1) }
-  if ui.is_pressed(:right) { app.add_turn_time(-1) }
-  if ui.is_pressed(:up) { app.add_flash_time(1) }
-  if ui.is_pressed(:down) { app.add_flash_time(-1) }
-  if ui.is_pressed(:page_up) { app.add_flash_time(10) }
-  if ui.is_pressed(:page_down) { app.add_flash_time(-10) }
-  if ui.is_pressed(:tab) { app.select_next_ring() }
-  if is_typed("+=") { app.add_figures(1) }
-  if is_typed("-_") { app.add_figures(-1) }
-  if is_typed("cC") { app.swap_character() }
-  for count in 1..=turntable.max_rings {
-    if is_typed("{count}") { app.set_ring_count(count) }
+// In a window that's too small, the table and the help still take their keys, but the desk doesn't.
+fn handle_keys(screen: Screen, edit app: App, delivery: Delivery) {
+  match screen {
+    :showing(:table) | :too_small_for(:table) => {
+      quit_view.handle_quit_key(edit app)
+      if keys.is_typed(help_keys) { app.is_showing_help = true }
+      table_view.handle_keys(edit app, delivery, is_showing: screen is :showing(_))
+    }
+    :showing(:help) | :too_small_for(:help) => {
+      quit_view.handle_quit_key(edit app)
+      if keys.is_typed(help_keys) or ui.is_pressed(:escape) { app.is_showing_help = false }
+    }
+    :showing(:desk) => keys.take_every_key((key, mods) => {
+      if edit app.desk is some(desk) and desk_view.press(edit desk, key, mods) { app.leave_desk() }
+    })
+    :too_small_for(:desk) => quit_view.handle_quit_key(edit app)
+    :quit_question => quit_view.handle_answer(edit app)
+    :failed_save => quit_view.go_back_at_any_key(edit app)
   }
-
-  if is_typed("mM") { app.match_ring() }
-  if is_typed("rR") { app.reverse_spin() }
-  if is_typed(" ") { app.toggle_pause() }
-}
-
-fn handle_desk_keys(edit app: App) {
-  take_every_key((key, mods) => {
-    edit desk = app.desk else return
-    if desk_view.press(edit desk, key, mods) { app.leave_desk() }
-  })
-}
-
-fn dials_line(app: App, columns: Size) {
-  strobe = app.turntable.strobe
-  arrow = words.spin_arrow(strobe.is_clockwise)
-  spin = if columns >= full_dials_columns { "spin {arrow}" } else { "{arrow}" }
-  key_line(paints.plain, [
-    ("←→", "{spin} one turn in {strobe.turn_tenths / 10}.{strobe.turn_tenths % 10} s"),
-    ("↑↓", "flash every {strobe.flash_ms / 1000}.{(strobe.flash_ms % 1000).zero_pad(3)} s"),
-    ("+-", app.ring().count.with_noun("figure", "figures")),
-    ("r", "reverse"),
-  ])
-}
-
-fn keys_line(app: App, columns: Size) {
-  is_wide = columns >= full_keys_columns
-  var hints: List<(Text, Text)> = [
-    ("Tab", "ring"),
-    ("c", if is_wide { "character" } else { "swap" }),
-    ("m", "match"),
-    ("Space", if app.is_paused { "play " } else { "pause" }),
-    ("n", if is_wide { "one flash" } else { "flash" }),
-  ]
-
-  if columns >= both_drawing_keys_columns {
-    hints.extend([("e", "edit"), ("d", "draw")])
-  } else {
-    hints.push(("e d", "draw"))
-  }
-
-  key_line(paints.faint, hints + [("?", "help"), ("q", "quit")])
-}
-
-fn key_line(style: Style, hints: [(Text, Text)]) {
-  var runs = List<Run>()
-  for (key, meaning) in hints {
-    runs.push(Run { text: if runs.is_empty() { " {key}" } else { "  {key}" }, style: paints.key })
-    runs.push(Run { text: " {meaning}", style })
-  }
-
-  ui.styled_text(runs, wraps: false)
 }

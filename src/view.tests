@@ -1,5 +1,7 @@
+import extra/tui { Style }
 import ./children { Child }
 import ./key_codes { down, escape, left, page_down, page_up, right, up }
+import ./paints
 import ./screens
 import ./turns
 
