@@ -28,12 +28,12 @@ pub fn show(desk: Desk, looks: Looks) {
   ui.label("")
   ui.row(() => {
     ui.column(width: :fixed(24), () => {
-      ui.label("pose {desk.pose_index + 1} of {desk.poses.size}")
+      ui.label("pose {desk.now.pose_index + 1} of {desk.now.poses.size}")
       ui.canvas(
         height: :fixed(max_pose_rows + 2),
         (edit frame) => draw_grid(edit frame, desk, looks),
       )
-      ui.label("row {desk.row + 1}, column {desk.column + 1}", style: paints.faint)
+      ui.label("row {desk.now.row + 1}, column {desk.now.column + 1}", style: paints.faint)
     })
 
     ui.column(
@@ -49,10 +49,11 @@ pub fn show(desk: Desk, looks: Looks) {
 
   ui.label("")
   match desk.message {
-    :nothing => if desk.poses.size > 1 {
+    :nothing => if desk.now.poses.size > 1 {
       ui.text("The faint ghost shows where the pose before has marks.", style: paints.faint)
     }
-    :fault(:blank_pose) if desk.poses.size == 1 => say("This pose is blank. Draw something in it.")
+    :fault(:blank_pose) if desk.now.poses.size == 1 =>
+      say("This pose is blank. Draw something in it.")
     :fault(:blank_pose) =>
       say("This pose is blank. Draw something in it, or delete it with Ctrl-D.")
     :fault(:divider(row)) =>
@@ -94,7 +95,7 @@ fn draw_grid(edit frame: Frame, desk: Desk, looks: Looks) {
   }
 
   if desk.message is not :naming(_) | :replacing(_) {
-    frame.cursor = (desk.column + 1, desk.row + 1)
+    frame.cursor = (desk.now.column + 1, desk.now.row + 1)
   }
 }
 

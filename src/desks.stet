@@ -9,11 +9,16 @@ pub const unnamed: Str = "unnamed"
 // Versions share the poses that they have in common, since every key copies the whole desk.
 pub type Sketches = List<Frozen<Sketch>> where 1 <= it.size <= max_figures
 
-// How things were just before a change.
-pub type Version { poses: Sketches, pose_index: Size, row: Row, column: Column }
-  where pose_index < poses.size
+// The drawing at one moment, and where the child is in it.
+pub type Version {
+  pub readonly poses: Sketches,
+  pub readonly pose_index: Size,
+  pub readonly row: Row = 0,
+  pub readonly column: Column = 0,
+}
+  claim @pose_index < @poses.size
 
-// A version for each change that can be undone, from this visit or an earlier one, oldest first.
+// The version just before each change that can be undone, from any visit, oldest first.
 pub type Past = List<Frozen<Version>>
 
 // What a file can't hold.
@@ -30,20 +35,17 @@ pub type Message =
 
 pub type Desk {
   pub readonly name: Text,
-  pub readonly poses: Sketches,
-  pub readonly pose_index: Size,
-  pub readonly row: Row = 0,
-  pub readonly column: Column = 0,
+  pub readonly now: Version,
   pub message: Message = :nothing,
   pub is_on_typed_cell: Bool = false,  // the last key typed in column 12, so the cursor stayed
   pub readonly kept: Poses? = none,    // as it came or was last saved
   pub readonly past: Past = [],
   opened: Sketches,  // as this visit found it
 }
-  claim @pose_index < @poses.size
-
   // **All the way back.** Nothing alters where undoing ends, and only undoing drops a version.
-  claim every method { oldest(@past, @poses) == oldest(old @past, old @poses) }
+  claim every method {
+    oldest(@past, @now.poses) == oldest(old @past, old @now.poses)
+  }
   claim every method except [undo] {
     @past.size >= old @past.size and @past[..old @past.size] == old @past
   }
@@ -52,14 +54,8 @@ pub type Desk {
 
   // Whatever changes the drawing can be undone in one step, back to where the cursor was.
   claim every method except [undo] {
-    @poses == old @poses
-      or (@past.size == old @past.size + 1
-        and @past[@past.size - 1].value == Version {
-          poses: old @poses,
-          pose_index: old @pose_index,
-          row: old @row,
-          column: old @column,
-        })
+    @now.poses == old @now.poses
+      or (@past.size == old @past.size + 1 and @past[@past.size - 1].value == old @now)
   }
 
 // The drawing once there's nothing left to undo.
@@ -69,52 +65,52 @@ spec fn oldest(past: Past, poses: Sketches) -> Sketches {
 
 pub fn Desk.blank() -> Desk {
   poses: Sketches = [Frozen.of(Sketch.blank())]
-  Desk { name: unnamed, poses, pose_index: 0, opened: poses }
+  Desk { name: unnamed, now: Version { poses, pose_index: 0 }, opened: poses }
 }
 
 pub fn Desk.of(character: Character, kept: Poses?, pose_index: Size, past: Past = []) -> Desk {
   require pose_index < character.poses.size
 
   poses: Sketches = character.poses.map(pose => Frozen.of(Sketch.of(pose)))
-  Desk { name: character.name, poses, pose_index, kept, past, opened: poses }
+  Desk { name: character.name, now: Version { poses, pose_index }, kept, past, opened: poses }
 }
 
-pub fn Desk.pose(self) -> read Sketch { @poses[@pose_index].value }
+pub fn Desk.pose(self) -> read Sketch { @now.poses[@now.pose_index].value }
 
 pub fn Desk.pose_before(self) -> read Sketch {
-  @poses[(@pose_index - 1).floor_mod(@poses.size)].value
+  @now.poses[(@now.pose_index - 1).floor_mod(@now.poses.size)].value
 }
 
-pub fn Desk.is_as_opened(self) -> Bool { @poses == @opened }
+pub fn Desk.is_as_opened(self) -> Bool { @now.poses == @opened }
 
 // The cursor stops at the edges.
 pub fn Desk.move_cursor(edit self, down: i8, right: i8) {
-  @row = (@row + down).clamp(0, max_pose_rows - 1)
-  @column = (@column + right).clamp(0, max_pose_columns - 1)
+  @now.row = (@now.row + down).clamp(0, max_pose_rows - 1)
+  @now.column = (@now.column + right).clamp(0, max_pose_columns - 1)
 }
 
 pub fn Desk.start_next_row(edit self) {
-  if Row.of(@row + 1) is some(row) { (@row, @column) = (row, 0) }
+  if Row.of(@now.row + 1) is some(row) { (@now.row, @now.column) = (row, 0) }
 }
 
 pub fn Desk.turn_to_pose(edit self, onward: i8) {
-  @pose_index = (@pose_index + onward).floor_mod(@poses.size)
+  @now.pose_index = (@now.pose_index + onward).floor_mod(@now.poses.size)
 }
 
 pub fn Desk.type_char(edit self, char: Char) {
   var pose = copy @pose()
-  end = pose.put(@row, @column, char) else return
+  end = pose.put(@now.row, @now.column, char) else return
   @redraw(pose)
-  @is_on_typed_cell = @column == max_pose_columns - 1
-  @column = min(end, max_pose_columns - 1)
+  @is_on_typed_cell = @now.column == max_pose_columns - 1
+  @now.column = min(end, max_pose_columns - 1)
 }
 
 pub fn Desk.backspace(edit self, stays: Bool = false) {
-  column = if stays { @column } else { max(@column - 1, 0) }
+  column = if stays { @now.column } else { max(@now.column - 1, 0) }
   var pose = copy @pose()
-  pose.erase(@row, column, column + 1)
+  pose.erase(@now.row, column, column + 1)
   @redraw(pose)
-  @column = column
+  @now.column = column
 }
 
 pub fn Desk.slide(edit self, down: i8, right: i8) {
@@ -128,41 +124,31 @@ pub fn Desk.slide(edit self, down: i8, right: i8) {
 fn Desk.redraw(edit self, take pose: Sketch) {
   if pose == @pose() { return }
   @remember()
-  @poses[@pose_index] = Frozen.of(pose)
+  @now.poses[@now.pose_index] = Frozen.of(pose)
 }
 
 pub fn Desk.copy_pose(edit self) {
-  if @poses.size == max_figures { return }
+  if @now.poses.size == max_figures { return }
   @remember()
-  @poses.insert(@pose_index + 1, @poses[@pose_index])
-  @pose_index += 1
+  @now.poses.insert(@now.pose_index + 1, @now.poses[@now.pose_index])
+  @now.pose_index += 1
 }
 
 pub fn Desk.delete_pose(edit self) {
-  if @poses.size == 1 { return }
+  if @now.poses.size == 1 { return }
   @remember()
-  _ = @poses.remove(@pose_index)
-  @pose_index = max(@pose_index - 1, 0)
+  _ = @now.poses.remove(@now.pose_index)
+  @now.pose_index = max(@now.pose_index - 1, 0)
 }
 
-fn Desk.remember(edit self) {
-  @past.push(Frozen.of(Version {
-    poses: @poses,
-    pose_index: @pose_index,
-    row: @row,
-    column: @column,
-  }))
-}
+fn Desk.remember(edit self) { @past.push(Frozen.of(@now)) }
 
 pub fn Desk.undo(edit self) {
   claim if (old @past).last() is some(last) {
-    (@poses, @pose_index, @row, @column) == (last.poses, last.pose_index, last.row, last.column)
-      and @past == (old @past)[..old @past.size - 1]
+    @now == last.value and @past == (old @past)[..old @past.size - 1]
   }
 
-  version = @past.pop() else return
-  (@poses, @pose_index) = (version.poses, version.pose_index)
-  (@row, @column) = (version.row, version.column)
+  if @past.pop() is some(version) { @now = version.value }
 }
 
 fn fault_in(pose: Sketch) -> Fault? {
@@ -173,7 +159,7 @@ fn fault_in(pose: Sketch) -> Fault? {
 
 // The index of the first pose that a file can't hold, and why.
 pub fn Desk.first_fault(self) -> (Size, Fault)? {
-  for pose_index, pose in @poses {
+  for pose_index, pose in @now.poses {
     if fault_in(pose.value) is some(fault) { return (pose_index, fault) }
   }
 
@@ -183,13 +169,13 @@ pub fn Desk.first_fault(self) -> (Size, Fault)? {
 // Returns whether a file can hold the drawing. If not, it goes to the first fault and names it.
 pub fn Desk.check(edit self) -> Bool {
   (pose_index, fault) = @first_fault() else return true
-  (@pose_index, @message) = (pose_index, :fault(fault))
-  if fault is :divider(row) { @row = row }
+  (@now.pose_index, @message) = (pose_index, :fault(fault))
+  if fault is :divider(row) { @now.row = row }
   false
 }
 
 // The drawing as a file has it.
-pub fn Desk.text(self) -> Text { drawings.write_poses(@poses.map(pose => pose.lines())) }
+pub fn Desk.text(self) -> Text { drawings.write_poses(@now.poses.map(pose => pose.lines())) }
 
 // The table gets what loading the file would give, so the two can't differ. Call `check` first.
 pub fn Desk.character(self) -> Character {

@@ -4,7 +4,7 @@ fn Desk.type_text(edit self, text: Str) {
   }
 }
 
-fn Desk.drawn(self) -> List<Text> { @poses.map(pose => pose.lines().join("\n")) }
+fn Desk.drawn(self) -> List<Text> { @now.poses.map(pose => pose.lines().join("\n")) }
 
 fn desk_with(text: Str, pose_index: Size = 0) -> Desk {
   Desk.of(Character.new("sam", drawings.read_poses(text)), none, pose_index)
@@ -13,35 +13,35 @@ fn desk_with(text: Str, pose_index: Size = 0) -> Desk {
 test "the cursor stops at the edges, and Enter does nothing on the last row" {
   var desk = Desk.blank()
   desk.move_cursor(-1, -1)
-  expect (desk.row, desk.column) == (0, 0)
+  expect (desk.now.row, desk.now.column) == (0, 0)
   desk.type_text("\n\n\n\n\nabcdefghijklm\n")
   desk.move_cursor(1, 1)
-  expect (desk.row, desk.column) == (5, 11) and desk.drawn() == ["\n\n\n\n\nabcdefghijkm"]
+  expect (desk.now.row, desk.now.column) == (5, 11) and desk.drawn() == ["\n\n\n\n\nabcdefghijkm"]
 }
 
 test "a character that's ignored doesn't move the cursor" {
   var desk = Desk.blank()
   desk.type_text("🐸\u{301}")
-  expect desk.column == 2
+  expect desk.now.column == 2
 }
 
 test "Backspace blanks the cell to the left, or the first cell from there" {
   var desk = desk_with("abc")
   desk.move_cursor(0, 2)
   desk.backspace()
-  expect desk.drawn() == ["a c"] and desk.column == 1
+  expect desk.drawn() == ["a c"] and desk.now.column == 1
   desk.move_cursor(0, -1)
   desk.backspace()
-  expect desk.drawn() == ["  c"] and desk.column == 0
+  expect desk.drawn() == ["  c"] and desk.now.column == 0
 }
 
 test "a copy goes after its pose, and deleting goes to the one before, or else the first" {
   var desk = desk_with("a\nnext\nb\nnext\nc", 1)
   desk.copy_pose()
-  expect desk.drawn() == ["a", "b", "b", "c"] and desk.pose_index == 2
+  expect desk.drawn() == ["a", "b", "b", "c"] and desk.now.pose_index == 2
   for (drawn, pose_index) in [("abc", 1), ("ac", 0), ("c", 0), ("c", 0)] {
     desk.delete_pose()
-    expect desk.drawn().join("") == drawn and desk.pose_index == pose_index
+    expect desk.drawn().join("") == drawn and desk.now.pose_index == pose_index
   }
 }
 
@@ -53,9 +53,9 @@ test "undo shows the pose that the change was in, and skips keys that changed no
   desk.delete_pose()
   desk.turn_to_pose(-1)
   desk.undo()
-  expect desk.drawn() == ["a", "x", "c"] and desk.pose_index == 2
+  expect desk.drawn() == ["a", "x", "c"] and desk.now.pose_index == 2
   desk.undo()
-  expect desk.is_as_opened() and desk.pose_index == 1 and desk.column == 0
+  expect desk.is_as_opened() and desk.now.pose_index == 1 and desk.now.column == 0
 }
 
 test "undo goes all the way back to opening, however far that is" {
@@ -93,10 +93,12 @@ test "the file keeps the margin that the desk shows, and the table cuts it off" 
 
 test "a blank pose is a fault, even the last, which a file would quietly lose" {
   var desk = desk_with("a\nnext\nb\nnext\nc", each(0..3))
-  blank_index = copy desk.pose_index
+  blank_index = copy desk.now.pose_index
   desk.type_text(each(" ", "\u{a0}", "\u{3000}"))
   desk.turn_to_pose(1)
-  expect not desk.check() and desk.message == :fault(:blank_pose) and desk.pose_index == blank_index
+  expect not desk.check()
+    and desk.message == :fault(:blank_pose)
+    and desk.now.pose_index == blank_index
 }
 
 test "the desk goes to the first fault of either kind" {
@@ -106,13 +108,13 @@ test "the desk goes to the first fault of either kind" {
   desk.type_text("\n\n" + each("next", "  NEXT", "\u{a0}neXt") + "\nnext\n")
   desk.turn_to_pose(-1)
   expect not desk.check() and desk.message == :fault(:divider(2))
-  expect (desk.pose_index, desk.row) == (1, 2)
+  expect (desk.now.pose_index, desk.now.row) == (1, 2)
 
   desk.turn_to_pose(-1)
   desk.move_cursor(-2, 0)
   desk.backspace()
   desk.turn_to_pose(1)
-  expect not desk.check() and desk.message == :fault(:blank_pose) and desk.pose_index == 0
+  expect not desk.check() and desk.message == :fault(:blank_pose) and desk.now.pose_index == 0
 }
 
 test "next with any other mark is no fault" {

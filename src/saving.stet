@@ -31,7 +31,7 @@ pub fn save_new(edit desk: Desk, name: Str) {
   claim before io.save_new(_, content, _) { content == (old desk).text().bytes }
 
   // It only counts as saved once it's on the disk, and a failure leaves the drawing alone.
-  claim desk.poses == old desk.poses
+  claim desk.now.poses == old desk.now.poses
   claim desk.kept == old desk.kept or io.save_new returned _
 
   io.save_new("./{name}.txt", desk.text(), wait: longest_wait) catch e {
@@ -44,7 +44,7 @@ pub fn save_new(edit desk: Desk, name: Str) {
 
 pub fn save_over(edit desk: Desk, name: Str) {
   claim before io.save(_, content, _) { content == (old desk).text().bytes }
-  claim desk.poses == old desk.poses
+  claim desk.now.poses == old desk.now.poses
   claim desk.kept == old desk.kept or io.save returned _
 
   io.save("./{name}.txt", desk.text()) catch e {
@@ -69,7 +69,7 @@ pub fn save_all(edit app: App) -> List<Text> {
   // Even if it fails, it changes no drawing.
   claim app.cast.size == old app.cast.size
     and every i, member in app.cast { member.character.poses == (old app.cast)[i].character.poses }
-  claim app.desk?.poses == old app.desk?.poses
+  claim app.desk?.now.poses == old app.desk?.now.poses
 
   var names = List<Text>()
   unsaved = app.unsaved_cast()

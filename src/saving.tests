@@ -244,9 +244,9 @@ test "whatever is saved loads back as the table shows it, with every mark that t
   expect child.app.ring().character == loaded and child.quits_without_asking()
 
   // A file drops rows at the bottom that have only no-break spaces, so those aren't compared.
-  drawn = desk.poses.map(pose => pose.marks.filter(mark => not mark.glyph.is_blank()))
-  reopened =
-    Desk.of(loaded, none, 0).poses.map(pose => pose.marks.filter(mark => not mark.glyph.is_blank()))
+  drawn = desk.now.poses.map(pose => pose.marks.filter(mark => not mark.glyph.is_blank()))
+  reopened = Desk.of(loaded, none, 0).now.poses
+    .map(pose => pose.marks.filter(mark => not mark.glyph.is_blank()))
   shift = drawn[0][0].column - reopened[0][0].column
   expect reopened.map(marks => marks.map(mark => (mark.row, mark.column + shift, mark.glyph)))
     == drawn.map(marks => marks.map(mark => (mark.row, Int(mark.column), mark.glyph)))

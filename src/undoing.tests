@@ -73,7 +73,7 @@ data Sight { poses: List<List<Text>>, pose_index: Size, cursor: (Int, Int) }
 fn Child.sight(edit self) -> Sight {
   cursor = @cursor()
   desk = @app.desk else panic("the desk isn't open")
-  Sight { poses: desk.poses.map(pose => pose.lines()), pose_index: desk.pose_index, cursor }
+  Sight { poses: desk.now.poses.map(pose => pose.lines()), pose_index: desk.now.pose_index, cursor }
 }
 
 // `trail` has what was seen just before each change to this character that hasn't been undone.
