@@ -48,8 +48,8 @@ pub fn show(desk: Desk, looks: Looks) {
   })
 
   ui.label("")
-  match desk.message {
-    :nothing => if desk.now.poses.size > 1 {
+  match desk.status {
+    :drawing | :typed_in_last_column => if desk.now.poses.size > 1 {
       ui.text("The faint ghost shows where the pose before has marks.", style: paints.faint)
     }
     :fault(:blank_pose) if desk.now.poses.size == 1 =>
@@ -94,7 +94,7 @@ fn draw_grid(edit frame: Frame, desk: Desk, looks: Looks) {
     frame.put(mark.column + 1, mark.row + 1, mark.glyph, paints.ink)
   }
 
-  if desk.message is not :naming(_) | :replacing(_) {
+  if desk.status is not :naming(_) | :replacing(_) {
     frame.cursor = (desk.now.column + 1, desk.now.row + 1)
   }
 }
@@ -115,21 +115,20 @@ fn draw_ghost(edit frame: Frame, ghost: Sketch, pose: Sketch, looks: Looks) {
 pub fn press(edit desk: Desk, key: Key, mods: Mods) -> Bool {
   // **Only on y.** A file is replaced only at a yes to the question about that file.
   claim before saving.save_over(_, name) {
-    old desk.message is :replacing(asked) and asked == name and key is :char('y' | 'Y')
+    old desk.status is :replacing(asked) and asked == name and key is :char('y' | 'Y')
   }
 
   // **Only when asked.** A new file is only made at Enter, after a name has been asked for.
   claim before saving.save_new(_, name) {
-    old desk.message is :naming(typed) and typed == name and key is :enter
+    old desk.status is :naming(typed) and typed == name and key is :enter
   }
 
-  // Like the message, this only lasts until the next key.
-  is_on_typed_cell = replace(edit desk.is_on_typed_cell, false)
-  match replace(edit desk.message, :nothing) {
+  match replace(edit desk.status, :drawing) {
     :naming(typed) => press_in_name(edit desk, typed, key, mods)
     :replacing(name) => if keys.answer(key, mods) is :yes { saving.save_over(edit desk, name) }
+    :typed_in_last_column if is_backspace(key, mods) => desk.rub_out(desk.now.column)
     _ if (key, mods) is (:escape, :plain) => return true
-    else => press_on_grid(edit desk, key, mods, is_on_typed_cell)
+    else => press_on_grid(edit desk, key, mods)
   }
 
   false
@@ -144,10 +143,10 @@ fn press_in_name(edit desk: Desk, take typed: Text, key: Key, mods: Mods) {
     else => {}
   }
 
-  desk.message = :naming(typed)
+  desk.status = :naming(typed)
 }
 
-fn press_on_grid(edit desk: Desk, key: Key, mods: Mods, is_on_typed_cell: Bool) {
+fn press_on_grid(edit desk: Desk, key: Key, mods: Mods) {
   match (key, mods) {
     (:char(char), :plain) => desk.type_char(char)
     (:enter, :plain) => desk.start_next_row()
@@ -157,7 +156,7 @@ fn press_on_grid(edit desk: Desk, key: Key, mods: Mods, is_on_typed_cell: Bool) 
     (:char('d'), :ctrl) => desk.delete_pose()
     (:char('z'), :ctrl) => desk.undo()
     (:char('s'), :ctrl) => saving.ask_for_name(edit desk)
-    _ if is_backspace(key, mods) => desk.backspace(stays: is_on_typed_cell)
+    _ if is_backspace(key, mods) => desk.backspace()
     (_, :plain) if direction(key) is some((down, right)) => desk.move_cursor(down, right)
     (_, :shift) if direction(key) is some((down, right)) => desk.slide(down, right)
     else => {}

@@ -24,9 +24,10 @@ pub type Past = List<Frozen<Version>>
 // What a file can't hold.
 pub type Fault = blank_pose | divider(Row)
 
-// What the desk is telling the child until the next key, or is asking.
-pub type Message =
-  | nothing
+// What the last key led to. It only lasts until the next key, whose meaning it may change.
+pub type Status =
+  | drawing
+  | typed_in_last_column  // so the cursor is still on what was typed
   | fault(Fault)
   | naming(typed: Text)
   | replacing(name: Text)
@@ -36,9 +37,8 @@ pub type Message =
 pub type Desk {
   pub readonly name: Text,
   pub readonly now: Version,
-  pub message: Message = :nothing,
-  pub is_on_typed_cell: Bool = false,  // the last key typed in column 12, so the cursor stayed
-  pub readonly kept: Poses? = none,    // as it came or was last saved
+  pub status: Status = :drawing,
+  pub readonly kept: Poses? = none,  // as it came or was last saved
   pub readonly past: Past = [],
   opened: Sketches,  // as this visit found it
 }
@@ -101,12 +101,14 @@ pub fn Desk.type_char(edit self, char: Char) {
   var pose = copy @pose()
   end = pose.put(@now.row, @now.column, char) else return
   @redraw(pose)
-  @is_on_typed_cell = @now.column == max_pose_columns - 1
+  if @now.column == max_pose_columns - 1 { @status = :typed_in_last_column }
   @now.column = min(end, max_pose_columns - 1)
 }
 
-pub fn Desk.backspace(edit self, stays: Bool = false) {
-  column = if stays { @now.column } else { max(@now.column - 1, 0) }
+pub fn Desk.backspace(edit self) { @rub_out(max(@now.column - 1, 0)) }
+
+// Blanks a cell of the cursor's row, and leaves the cursor there.
+pub fn Desk.rub_out(edit self, column: Column) {
   var pose = copy @pose()
   pose.erase(@now.row, column, column + 1)
   @redraw(pose)
@@ -169,7 +171,7 @@ pub fn Desk.first_fault(self) -> (Size, Fault)? {
 // Returns whether a file can hold the drawing. If not, it goes to the first fault and names it.
 pub fn Desk.check(edit self) -> Bool {
   (pose_index, fault) = @first_fault() else return true
-  (@now.pose_index, @message) = (pose_index, :fault(fault))
+  (@now.pose_index, @status) = (pose_index, :fault(fault))
   if fault is :divider(row) { @now.row = row }
   false
 }
@@ -185,7 +187,7 @@ pub fn Desk.character(self) -> Character {
 pub fn Desk.mark_saved(edit self, name: Str) {
   claim if (old self).first_fault() is none { not @is_unsaved() }
 
-  (@name, @message) = (name, :saved)
+  (@name, @status) = (name, :saved)
   @kept = @character().poses
 }
 

@@ -97,7 +97,7 @@ test "a blank pose is a fault, even the last, which a file would quietly lose" {
   desk.type_text(each(" ", "\u{a0}", "\u{3000}"))
   desk.turn_to_pose(1)
   expect not desk.check()
-    and desk.message == :fault(:blank_pose)
+    and desk.status == :fault(:blank_pose)
     and desk.now.pose_index == blank_index
 }
 
@@ -107,14 +107,14 @@ test "the desk goes to the first fault of either kind" {
   desk.turn_to_pose(-1)
   desk.type_text("\n\n" + each("next", "  NEXT", "\u{a0}neXt") + "\nnext\n")
   desk.turn_to_pose(-1)
-  expect not desk.check() and desk.message == :fault(:divider(2))
+  expect not desk.check() and desk.status == :fault(:divider(2))
   expect (desk.now.pose_index, desk.now.row) == (1, 2)
 
   desk.turn_to_pose(-1)
   desk.move_cursor(-2, 0)
   desk.backspace()
   desk.turn_to_pose(1)
-  expect not desk.check() and desk.message == :fault(:blank_pose) and desk.now.pose_index == 0
+  expect not desk.check() and desk.status == :fault(:blank_pose) and desk.now.pose_index == 0
 }
 
 test "next with any other mark is no fault" {

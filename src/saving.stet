@@ -23,7 +23,7 @@ fn is_own_name(name: Str) -> Bool { is_name(name) and name != desks.unnamed }
 // A drawing that a file can't hold is refused before any name is typed.
 pub fn ask_for_name(edit desk: Desk) {
   if not desk.check() { return }
-  desk.message = :naming(if is_own_name(desk.name) { desk.name } else { "" })
+  desk.status = :naming(if is_own_name(desk.name) { desk.name } else { "" })
 }
 
 // Only the disk can say whether the name is free, in the same step as it's taken.
@@ -35,7 +35,7 @@ pub fn save_new(edit desk: Desk, name: Str) {
   claim desk.kept == old desk.kept or io.save_new returned _
 
   io.save_new("./{name}.txt", desk.text(), wait: longest_wait) catch e {
-    desk.message = if e.reason is :exists { :replacing(name) } else { :failed(name, "{e.reason}") }
+    desk.status = if e.reason is :exists { :replacing(name) } else { :failed(name, "{e.reason}") }
     return
   }
 
@@ -48,7 +48,7 @@ pub fn save_over(edit desk: Desk, name: Str) {
   claim desk.kept == old desk.kept or io.save returned _
 
   io.save("./{name}.txt", desk.text()) catch e {
-    desk.message = :failed(name, "{e.reason}")
+    desk.status = :failed(name, "{e.reason}")
     return
   }
 
