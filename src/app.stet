@@ -194,7 +194,7 @@ pub fn App.leave_desk(edit self) {
 
   edit desk = @desk else return
   if not desk.is_as_opened() {
-    if not desk.check() { return }
+    if desk.first_fault() is some((pose_index, fault)) { return desk.point_out(pose_index, fault) }
     @put_on_table(Member {
       character: desk.character(),
       kept: desk.kept,

@@ -168,20 +168,21 @@ pub fn Desk.first_fault(self) -> (Size, Fault)? {
   none
 }
 
-// Returns whether a file can hold the drawing. If not, it goes to the first fault and names it.
-pub fn Desk.check(edit self) -> Bool {
-  (pose_index, fault) = @first_fault() else return true
+// Goes to a fault that `first_fault` found, and names it.
+pub fn Desk.point_out(edit self, pose_index: Size, fault: Fault) {
+  require pose_index < @now.poses.size
+
   (@now.pose_index, @status) = (pose_index, :fault(fault))
   if fault is :divider(row) { @now.row = row }
-  false
 }
 
 // The drawing as a file has it.
 pub fn Desk.text(self) -> Text { drawings.write_poses(@now.poses.map(pose => pose.lines())) }
 
-// The table gets what loading the file would give, so the two can't differ. Call `check` first.
+// The table gets what loading the file would give, so the two can't differ. The drawing must have
+// no fault.
 pub fn Desk.character(self) -> Character {
-  Character.new(@name, drawings.read_poses(@text())) catch _ { panic("the drawing was checked") }
+  Character.new(@name, drawings.read_poses(@text())) catch _ { panic("the drawing has no fault") }
 }
 
 pub fn Desk.mark_saved(edit self, name: Str) {

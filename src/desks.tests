@@ -6,6 +6,11 @@ fn Desk.type_text(edit self, text: Str) {
 
 fn Desk.drawn(self) -> List<Text> { @now.poses.map(pose => pose.lines().join("\n")) }
 
+fn Desk.point_out_first_fault(edit self) {
+  (pose_index, fault) = @first_fault() else panic("there's no fault")
+  @point_out(pose_index, fault)
+}
+
 fn desk_with(text: Str, pose_index: Size = 0) -> Desk {
   Desk.of(Character.new("sam", drawings.read_poses(text)), none, pose_index)
 }
@@ -80,8 +85,8 @@ test "a drawing that's put back by hand is as it was opened" {
 
 test "a character that's opened is written as it would be drawn in a file, and is the same again" {
   character = drawings.built_in()[each(0..4)]
-  var desk = Desk.of(character, none, 0)
-  expect desk.check() and desk.character() == character
+  desk = Desk.of(character, none, 0)
+  expect desk.first_fault() is none and desk.character() == character
   expect desk_with("  o \n\nNEXT\n\n 猫").text() == " o\nnext\n\n猫\n"
 }
 
@@ -96,9 +101,8 @@ test "a blank pose is a fault, even the last, which a file would quietly lose" {
   blank_index = copy desk.now.pose_index
   desk.type_text(each(" ", "\u{a0}", "\u{3000}"))
   desk.turn_to_pose(1)
-  expect not desk.check()
-    and desk.status == :fault(:blank_pose)
-    and desk.now.pose_index == blank_index
+  desk.point_out_first_fault()
+  expect desk.status == :fault(:blank_pose) and desk.now.pose_index == blank_index
 }
 
 test "the desk goes to the first fault of either kind" {
@@ -107,18 +111,20 @@ test "the desk goes to the first fault of either kind" {
   desk.turn_to_pose(-1)
   desk.type_text("\n\n" + each("next", "  NEXT", "\u{a0}neXt") + "\nnext\n")
   desk.turn_to_pose(-1)
-  expect not desk.check() and desk.status == :fault(:divider(2))
+  desk.point_out_first_fault()
+  expect desk.status == :fault(:divider(2))
   expect (desk.now.pose_index, desk.now.row) == (1, 2)
 
   desk.turn_to_pose(-1)
   desk.move_cursor(-2, 0)
   desk.backspace()
   desk.turn_to_pose(1)
-  expect not desk.check() and desk.status == :fault(:blank_pose) and desk.now.pose_index == 0
+  desk.point_out_first_fault()
+  expect desk.status == :fault(:blank_pose) and desk.now.pose_index == 0
 }
 
 test "next with any other mark is no fault" {
   var desk = Desk.blank()
   desk.type_text("next day\n[NEXT]")
-  expect desk.check() and desk.character().poses == [["next day", "[NEXT]"]]
+  expect desk.first_fault() is none and desk.character().poses == [["next day", "[NEXT]"]]
 }

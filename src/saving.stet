@@ -22,7 +22,7 @@ fn is_own_name(name: Str) -> Bool { is_name(name) and name != desks.unnamed }
 
 // A drawing that a file can't hold is refused before any name is typed.
 pub fn ask_for_name(edit desk: Desk) {
-  if not desk.check() { return }
+  if desk.first_fault() is some((pose_index, fault)) { return desk.point_out(pose_index, fault) }
   desk.status = :naming(if is_own_name(desk.name) { desk.name } else { "" })
 }
 
