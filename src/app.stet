@@ -1,6 +1,6 @@
 // The state of the toy, and what a child can do to it.
-import ./desks { Desk, Past }
-import ./drawings { Character, Poses }
+import ./desks { Desk, History }
+import ./drawings { Character }
 import ./eye
 import ./paints { Looks }
 import ./rings { Ring }
@@ -8,9 +8,13 @@ import ./strobe { Strobe }
 import ./turns { FigureCount }
 import ./turntable { Turntable, max_rings }
 
-// `kept` is how the character came or was last saved. A new one has none until it's saved.
-// `past` is frozen, since every flash and key copies the whole app.
-pub data Member { character: Character, kept: Poses?, past: Frozen<Past> }
+pub data Member { character: Character, history: History }
+
+// A character's stay at the desk. The cast and the rings keep it as it was until the visit ends.
+pub type Visit {
+  pub desk: Desk,
+  pub readonly cast_index: Size?,  // none for a new character, which isn't in the cast yet
+}
 
 // How far leaving has got, since q found a drawing that isn't saved.
 pub type Quitting = no | asking | failed(name: Text, reason: Text) | saved(names: List<Text>)
@@ -22,10 +26,9 @@ pub type App {
   pub is_showing_help: Bool = false,
   pub quitting: Quitting = :no,
   pub looks: Looks = :colored,
-  pub desk: Desk? = none,
+  pub visit: Visit? = none,
   pub readonly cast: List<Member>,      // the loaded characters, the built-in ones and the new ones
   cast_indexes: [Size; 3] = [0, 1, 2],  // which of them each ring has, or had last
-  desk_index: Size = 0,                 // which is on the desk, or the cast's size for a new one
 }
   claim @selected < @turntable.rings.size
 
@@ -33,25 +36,21 @@ pub type App {
   claim every method except [flash] { @turntable.angle == old @turntable.angle }
 
   // **Still figures.** They only change when a child asks for other figures or rings, or draws.
-  claim every method except [
-    add_figures,
-    swap_character,
-    set_ring_count,
-    leave_desk,
-    keep_save,
-    put_on_table,
-  ] { have_same_figures(@turntable.rings, old @turntable.rings) }
+  claim every method except [add_figures, swap_character, set_ring_count, leave_desk, mark_saved] {
+    have_same_figures(@turntable.rings, old @turntable.rings)
+  }
 
   // Even then, the rings that weren't chosen stay as they are. A drawing may be on several.
-  claim every method except [flash, set_ring_count, leave_desk, keep_save, put_on_table] {
+  claim every method except [flash, set_ring_count, leave_desk, mark_saved] {
     @turntable.rings.size == old @turntable.rings.size and every i, ring in @turntable.rings {
       i == old @selected or ring == (old @turntable.rings)[i]
     }
   }
 
   // Nothing else forgets a change, not even a save.
-  claim every method except [leave_desk, put_on_table] {
-    @cast.size == old @cast.size and every i, member in @cast { member.past == (old @cast)[i].past }
+  claim every method except [leave_desk] {
+    @cast.size == old @cast.size
+      and every i, member in @cast { member.history.past == (old @cast)[i].history.past }
   }
 
 // A figure's pose and its place on the table follow from just these.
@@ -74,7 +73,7 @@ pub fn App.new(loaded: [Character]) -> App {
   rings = List.filled_by(ring_count, index => new_ring(cast[index], index))
   App {
     turntable: Turntable.new(Strobe {}.matched_to(rings[0].count), rings, cast),
-    cast: cast.map(character => Member { character, kept: character.poses, past: Frozen.of([]) }),
+    cast: cast.map(character => Member { character, history: History { kept: character.poses } }),
   }
 }
 
@@ -144,110 +143,119 @@ pub fn App.set_ring_count(edit self, count: Size) {
 }
 
 pub fn App.edit_character(edit self) {
-  claim @desk is some(desk) and desk.past == @cast[@desk_index].past.value
+  claim @visit is some(visit)
+    and visit.cast_index is some(index)
+    and visit.desk.history == @cast[index].history
 
-  @desk_index = @cast_indexes[@selected]
-  member = @cast[@desk_index]
-  @desk =
-    Desk.of(@ring().character, member.kept, @ring().pose_of(@ring().watched), member.past.value)
+  cast_index = @cast_indexes[@selected]
+  member = @cast[cast_index]
+  desk = Desk.of(member.character, member.history, @ring().pose_of(@ring().watched))
+  @visit = Visit { desk, cast_index }
 }
 
-pub fn App.draw_new_character(edit self) { (@desk, @desk_index) = (Desk.blank(), @cast.size) }
+pub fn App.draw_new_character(edit self) { @visit = Visit { desk: Desk.blank(), cast_index: none } }
+
+// What goes back in the cast, which is nothing for a new character that was left blank.
+fn Visit.outcome(self, cast: [Member]) -> Member? {
+  if not @desk.is_as_opened() {
+    return Member { character: @desk.character(), history: @desk.history }
+  }
+
+  // The drawing hasn't changed, but it may have been saved under another name.
+  var character = cast[try @cast_index].character
+  character.rename(@desk.name)
+  Member { character, history: @desk.history }
+}
 
 // The desk stays open if it has a changed drawing that a file couldn't hold.
 pub fn App.leave_desk(edit self) {
+  // Where the character goes in the cast.
+  spec place = (old @visit)?.cast_index else old @cast.size
+
   // **Trying it.** The dials stay, and so do every ring's number of figures and the other rings.
   claim @turntable.strobe == old @turntable.strobe and @is_paused == old @is_paused
   claim @turntable.rings.size == old @turntable.rings.size and every i, ring in @turntable.rings {
     ring.count == (old @turntable.rings)[i].count
-      and (@cast_indexes[i] == @desk_index or ring == (old @turntable.rings)[i])
+      and (@cast_indexes[i] == place or ring == (old @turntable.rings)[i])
   }
 
   // If the drawing is as it was opened, only a name may change. If not, its rings are set up
   // afresh.
-  claim if old @desk is some(left) and @desk is none {
+  claim if old @visit is some(left) and @visit is none {
     every i, ring in @turntable.rings {
-      if left.is_as_opened() {
+      if left.desk.is_as_opened() {
         ring.character.poses == (old @turntable.rings)[i].character.poses
           and ring.watched == (old @turntable.rings)[i].watched
       } else {
-        @cast_indexes[i] != @desk_index
-          or (ring.character == left.character() and ring.watched == 0)
+        @cast_indexes[i] != place or (ring.character == left.desk.character() and ring.watched == 0)
       }
     }
   }
 
-  // **No drawing lost.** A changed drawing joins the cast, and is no more saved than it was.
-  claim if old @desk is some(left) and @desk is none and not left.is_as_opened() {
-    @desk_index < @cast.size
-      and @cast[@desk_index].character == left.character()
-      and @cast[@desk_index].kept == left.kept
+  // **No drawing lost.** A changed drawing joins the cast.
+  claim if old @visit is some(left) and @visit is none and not left.desk.is_as_opened() {
+    place < @cast.size and @cast[place].character == left.desk.character()
   }
 
-  // **No change forgotten.** Changed or not, the character takes along what's left to undo.
-  claim if old @desk is some(left) and @desk is none and @desk_index < @cast.size {
-    @cast[@desk_index].past.value == left.past
+  // **No change forgotten.** Changed or not, the character takes along what's left to undo, and is
+  // no more saved than it was.
+  claim if old @visit is some(left) and @visit is none and place < @cast.size {
+    @cast[place].history == left.desk.history
   }
 
   claim @cast.size >= old @cast.size
-    and every i, member in old @cast { i == old @desk_index or @cast[i] == member }
+    and every i, member in old @cast { i == place or @cast[i] == member }
 
-  edit desk = @desk else return
-  if not desk.is_as_opened() {
-    if desk.first_fault() is some((pose_index, fault)) { return desk.point_out(pose_index, fault) }
-    @put_on_table(Member {
-      character: desk.character(),
-      kept: desk.kept,
-      past: Frozen.of(desk.past),
-    })
-  } else if @desk_index < @cast.size {
-    @cast[@desk_index].past = Frozen.of(desk.past)
-    @keep_save(@desk_index, desk.name, desk.kept)
+  edit visit = @visit else return
+  is_changed = not visit.desk.is_as_opened()
+  if is_changed and visit.desk.first_fault() is some((pose_index, fault)) {
+    return visit.desk.point_out(pose_index, fault)
   }
 
-  @desk = none
+  ended = @visit.take() else return
+  member = ended.outcome(@cast) else return
+  index = ended.cast_index else @cast.size
+  if ended.cast_index is none {
+    @cast.push(member)
+    @cast_indexes[@selected] = index
+  } else {
+    @cast[index] = member
+  }
+
+  character = @cast[index].character
+  for ring_index, edit ring in @turntable.rings {
+    if @cast_indexes[ring_index] != index { continue }
+    if is_changed { ring = Ring.new(character, ring.count) } else { ring.rename(character.name) }
+  }
+
+  if is_changed { @turntable.fit_to(@cast.map(each => each.character)) }
 }
 
-// The drawing stays as it is, but it may have been saved under another name.
-pub fn App.keep_save(edit self, cast_index: Size, name: Str, kept: Poses?) {
+// Records that a character has been saved as it is, under this name.
+pub fn App.mark_saved(edit self, cast_index: Size, name: Str) {
   claim @turntable.rings.size == old @turntable.rings.size and every i, ring in @turntable.rings {
     spec was = (old @turntable.rings)[i]
     (ring.character.poses, ring.count, ring.watched)
       == (was.character.poses, was.count, was.watched)
   }
 
-  @cast[cast_index].character.rename(name)
-  @cast[cast_index].kept = kept
+  edit member = @cast[cast_index]
+  member.character.rename(name)
+  member.history.kept = member.character.poses
   for index, edit ring in @turntable.rings {
     if @cast_indexes[index] == cast_index { ring.rename(name) }
   }
 }
 
-fn App.put_on_table(edit self, member: Member) {
-  if @desk_index == @cast.size {
-    @cast.push(member)
-    @cast_indexes[@selected] = @desk_index
-  } else {
-    @cast[@desk_index] = member
-  }
-
-  for index, edit ring in @turntable.rings {
-    if @cast_indexes[index] == @desk_index { ring = Ring.new(member.character, ring.count) }
-  }
-
-  @turntable.fit_to(@cast.map(each => each.character))
-}
-
 pub spec fn App.is_saved_or_on_desk(self, index: Int) -> Bool {
   if 0 <= index < @cast.size {
-    @cast[index].kept == @cast[index].character.poses
-      or (@desk is not none and index == @desk_index)
+    @cast[index].history.kept == @cast[index].character.poses or @visit?.cast_index == index
   }
 }
 
 pub spec fn App.is_all_saved(self) -> Bool {
   every index in 0..@cast.size { @is_saved_or_on_desk(index) }
-    and if @desk is some(desk) { not desk.is_unsaved() }
+    and if @visit is some(visit) { not visit.desk.is_unsaved() }
 }
 
 // The indexes of those in the cast that aren't saved. The desk speaks for the one that it has.
@@ -257,8 +265,8 @@ pub fn App.unsaved_cast(self) -> List<Size> {
 
   var indexes = List<Size>()
   for index, member in @cast {
-    if @desk is not none and index == @desk_index { continue }
-    if member.kept != member.character.poses { indexes.push(index) }
+    if @visit?.cast_index == index { continue }
+    if member.history.kept != member.character.poses { indexes.push(index) }
   }
 
   indexes
@@ -269,6 +277,6 @@ pub fn App.unsaved_names(self) -> List<Text> {
   claim result.is_empty() == @is_all_saved()
 
   var names = @unsaved_cast().map(index => copy @cast[index].character.name)
-  if @desk is some(desk) and desk.is_unsaved() { names.push(desk.name) }
+  if @visit is some(visit) and visit.desk.is_unsaved() { names.push(visit.desk.name) }
   names
 }

@@ -53,8 +53,8 @@ test "rings come and go on the inside" {
 }
 
 fn App.type_text(edit self, text: Str) {
-  edit desk = @desk else panic("the desk isn't open")
-  for char in text.chars { desk.type_char(char) }
+  edit visit = @visit else panic("the desk isn't open")
+  for char in text.chars { visit.desk.type_char(char) }
 }
 
 test "a new character goes on the chosen ring, and comes last among those that c reaches" {
@@ -79,7 +79,7 @@ test "a drawing that's as it was opened changes nothing" {
   before = copy app.turntable
   if each(true, false) { app.edit_character() } else { app.draw_new_character() }
   app.leave_desk()
-  expect app.desk is none and app.turntable == before and app.cast == App.new([]).cast
+  expect app.visit is none and app.turntable == before and app.cast == App.new([]).cast
 }
 
 test "a ring that was away comes back with the changed character" {

@@ -21,6 +21,12 @@ pub type Version {
 // The version just before each change that can be undone, from any visit, oldest first.
 pub type Past = List<Frozen<Version>>
 
+// What a character takes along to the desk and back, besides its name and poses.
+pub data History {
+  kept: Poses? = none,  // as it came or was last saved. A new one has none until it's saved
+  past: Frozen<Past> = Frozen.of([]),  // frozen, since every flash and key copies the whole app
+}
+
 // What a file can't hold.
 pub type Fault = blank_pose | divider(Row)
 
@@ -38,29 +44,28 @@ pub type Desk {
   pub readonly name: Text,
   pub readonly now: Version,
   pub status: Status = :drawing,
-  pub readonly kept: Poses? = none,  // as it came or was last saved
-  pub readonly past: Past = [],
+  pub readonly history: History = History {},
   opened: Sketches,  // as this visit found it
 }
   // **All the way back.** Nothing alters where undoing ends, and only undoing drops a version.
-  claim every method {
-    oldest(@past, @now.poses) == oldest(old @past, old @now.poses)
-  }
+  claim every method { oldest(@history, @now) == oldest(old @history, old @now) }
   claim every method except [undo] {
-    @past.size >= old @past.size and @past[..old @past.size] == old @past
+    spec was = old @history.past.value
+    @history.past.size >= was.size and @history.past.value[..was.size] == was
   }
 
-  claim every method except [mark_saved] { @kept == old @kept }
+  claim every method except [mark_saved] { @history.kept == old @history.kept }
 
   // Whatever changes the drawing can be undone in one step, back to where the cursor was.
   claim every method except [undo] {
+    spec steps = old @history.past.size
     @now.poses == old @now.poses
-      or (@past.size == old @past.size + 1 and @past[@past.size - 1].value == old @now)
+      or (@history.past.size == steps + 1 and @history.past.value[steps].value == old @now)
   }
 
 // The drawing once there's nothing left to undo.
-spec fn oldest(past: Past, poses: Sketches) -> Sketches {
-  if past.is_empty() { poses } else { past[0].poses }
+spec fn oldest(history: History, now: Version) -> Sketches {
+  if history.past.is_empty() { now.poses } else { history.past.value[0].poses }
 }
 
 pub fn Desk.blank() -> Desk {
@@ -68,11 +73,11 @@ pub fn Desk.blank() -> Desk {
   Desk { name: unnamed, now: Version { poses, pose_index: 0 }, opened: poses }
 }
 
-pub fn Desk.of(character: Character, kept: Poses?, pose_index: Size, past: Past = []) -> Desk {
+pub fn Desk.of(character: Character, history: History, pose_index: Size) -> Desk {
   require pose_index < character.poses.size
 
   poses: Sketches = character.poses.map(pose => Frozen.of(Sketch.of(pose)))
-  Desk { name: character.name, now: Version { poses, pose_index }, kept, past, opened: poses }
+  Desk { name: character.name, now: Version { poses, pose_index }, history, opened: poses }
 }
 
 pub fn Desk.pose(self) -> read Sketch { @now.poses[@now.pose_index].value }
@@ -143,14 +148,15 @@ pub fn Desk.delete_pose(edit self) {
   @now.pose_index = max(@now.pose_index - 1, 0)
 }
 
-fn Desk.remember(edit self) { @past.push(Frozen.of(@now)) }
+fn Desk.remember(edit self) { @history.past.edit_value(past => past.push(Frozen.of(@now))) }
 
 pub fn Desk.undo(edit self) {
-  claim if (old @past).last() is some(last) {
-    @now == last.value and @past == (old @past)[..old @past.size - 1]
+  spec was = old @history.past.value
+  claim if was.last() is some(last) {
+    @now == last.value and @history.past.value == was[..was.size - 1]
   }
 
-  if @past.pop() is some(version) { @now = version.value }
+  if @history.past.edit_value(past => past.pop()) is some(version) { @now = version.value }
 }
 
 fn fault_in(pose: Sketch) -> Fault? {
@@ -189,11 +195,11 @@ pub fn Desk.mark_saved(edit self, name: Str) {
   claim if (old self).first_fault() is none { not @is_unsaved() }
 
   (@name, @status) = (name, :saved)
-  @kept = @character().poses
+  @history.kept = @character().poses
 }
 
 // The only fault that a drawing can be opened with is a new one's blank pose, which is no loss.
 pub fn Desk.is_unsaved(self) -> Bool {
   if @first_fault() is not none { return not @is_as_opened() }
-  @kept != @character().poses
+  @history.kept != @character().poses
 }

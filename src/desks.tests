@@ -12,7 +12,7 @@ fn Desk.point_out_first_fault(edit self) {
 }
 
 fn desk_with(text: Str, pose_index: Size = 0) -> Desk {
-  Desk.of(Character.new("sam", drawings.read_poses(text)), none, pose_index)
+  Desk.of(Character.new("sam", drawings.read_poses(text)), History {}, pose_index)
 }
 
 test "the cursor stops at the edges, and Enter does nothing on the last row" {
@@ -85,7 +85,7 @@ test "a drawing that's put back by hand is as it was opened" {
 
 test "a character that's opened is written as it would be drawn in a file, and is the same again" {
   character = drawings.built_in()[each(0..4)]
-  desk = Desk.of(character, none, 0)
+  desk = Desk.of(character, History {}, 0)
   expect desk.first_fault() is none and desk.character() == character
   expect desk_with("  o \n\nNEXT\n\n 猫").text() == " o\nnext\n\n猫\n"
 }

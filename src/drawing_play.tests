@@ -157,7 +157,7 @@ fn draw(steps: [(Key, Presses)]) {
     for _ in 0..presses {
       model.press(key)
       child.press(key.bytes)
-      if key is :try_it and child.app.desk is none {
+      if key is :try_it and child.app.visit is none {
         child.press("e")
         turntable = child.app.turntable
       }
@@ -169,7 +169,7 @@ fn draw(steps: [(Key, Presses)]) {
   }
 
   child.press(key_codes.ctrl_z.repeat(model.past.size) + key_codes.escape)
-  expect child.app.desk is none and child.app.turntable == first_turntable
+  expect child.app.visit is none and child.app.turntable == first_turntable
 }
 
 test "the desk agrees with the model, whatever is pressed" (steps: Steps) { draw(steps) }

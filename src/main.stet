@@ -34,7 +34,7 @@ claim never uses desks.Desk.mark_saved except [
   saving.save_open_desk,
 ]
 
-claim never uses app.App.keep_save except [app.App.leave_desk, saving.save_member]
+claim never uses app.App.mark_saved except [saving.save_member]
 
 // Shows clay figures on a turntable, under a strobe. Each FILE holds small text drawings of a
 // character's poses, with a line that says "next" between them.

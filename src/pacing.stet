@@ -17,7 +17,7 @@ pub type Delivery = sent | unsent | stuck
 // A beat is one flash even if it comes late, so a slow terminal can't spoil the illusion. The timer
 // is dropped while a view is stuck, and so it starts on a whole interval afterward.
 pub fn keep_beat(edit app: App, delivery: Delivery) {
-  is_playing = not app.is_paused and app.desk is none and delivery is not :stuck
+  is_playing = not app.is_paused and app.visit is none and delivery is not :stuck
   if is_playing and ui.every("flash", app.turntable.strobe.interval()) {
     app.flash()
 

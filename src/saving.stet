@@ -32,7 +32,7 @@ pub fn save_new(edit desk: Desk, name: Str) {
 
   // It only counts as saved once it's on the disk, and a failure leaves the drawing alone.
   claim desk.now.poses == old desk.now.poses
-  claim desk.kept == old desk.kept or io.save_new returned _
+  claim desk.history.kept == old desk.history.kept or io.save_new returned _
 
   io.save_new("./{name}.txt", desk.text(), wait: longest_wait) catch e {
     desk.status = if e.reason is :exists { :replacing(name) } else { :failed(name, "{e.reason}") }
@@ -45,7 +45,7 @@ pub fn save_new(edit desk: Desk, name: Str) {
 pub fn save_over(edit desk: Desk, name: Str) {
   claim before io.save(_, content, _) { content == (old desk).text().bytes }
   claim desk.now.poses == old desk.now.poses
-  claim desk.kept == old desk.kept or io.save returned _
+  claim desk.history.kept == old desk.history.kept or io.save returned _
 
   io.save("./{name}.txt", desk.text()) catch e {
     desk.status = :failed(name, "{e.reason}")
@@ -69,12 +69,12 @@ pub fn save_all(edit app: App) -> List<Text> {
   // Even if it fails, it changes no drawing.
   claim app.cast.size == old app.cast.size
     and every i, member in app.cast { member.character.poses == (old app.cast)[i].character.poses }
-  claim app.desk?.now.poses == old app.desk?.now.poses
+  claim app.visit?.desk.now.poses == old app.visit?.desk.now.poses
 
   var names = List<Text>()
   unsaved = app.unsaved_cast()
   for at, index in unsaved {
-    invariant names.size == at and app.desk == old app.desk
+    invariant names.size == at and app.visit == old app.visit
     invariant every i in 0..app.cast.size {
       app.is_saved_or_on_desk(i) or any later in at..unsaved.size { unsaved[later] == i }
     }
@@ -82,7 +82,10 @@ pub fn save_all(edit app: App) -> List<Text> {
     names.push(save_member(edit app, index))
   }
 
-  if edit app.desk is some(desk) and desk.is_unsaved() { names.push(save_open_desk(edit desk)) }
+  if edit app.visit is some(visit) and visit.desk.is_unsaved() {
+    names.push(save_open_desk(edit visit.desk))
+  }
+
   names
 }
 
@@ -107,7 +110,7 @@ fn save_member(edit app: App, index: Size) -> Text {
 
   character = app.cast[index].character
   name = save_under_free_name(usual_name(character.name), drawings.write_poses(character.poses))
-  app.keep_save(index, name, character.poses)
+  app.mark_saved(index, name)
   name
 }
 
@@ -121,7 +124,7 @@ fn save_open_desk(edit desk: Desk) -> Text {
     last save_under_free_name(_, _) returned name and name == result
   }
 
-  claim if fails { desk.kept == old desk.kept } else { not desk.is_unsaved() }
+  claim if fails { desk.history.kept == old desk.history.kept } else { not desk.is_unsaved() }
 
   if desk.first_fault() is some((pose_index, fault)) {
     reason = match fault {

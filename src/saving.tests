@@ -238,14 +238,14 @@ test "whatever is saved loads back as the table shows it, with every mark that t
   if child.sees("is blank") or child.sees("only says next") { return }
 
   child.press("sam\r")
-  desk = copy child.app.desk else panic("it's still open")
+  desk = copy child.app.visit?.desk else panic("it's still open")
   child.press(escape)
   loaded = copy started_with("sam.txt").app.ring().character
   expect child.app.ring().character == loaded and child.quits_without_asking()
 
   // A file drops rows at the bottom that have only no-break spaces, so those aren't compared.
   drawn = desk.now.poses.map(pose => pose.marks.filter(mark => not mark.glyph.is_blank()))
-  reopened = Desk.of(loaded, none, 0).now.poses
+  reopened = Desk.of(loaded, desks.History {}, 0).now.poses
     .map(pose => pose.marks.filter(mark => not mark.glyph.is_blank()))
   shift = drawn[0][0].column - reopened[0][0].column
   expect reopened.map(marks => marks.map(mark => (mark.row, mark.column + shift, mark.glyph)))
@@ -309,9 +309,9 @@ test "saving all stops at a drawing on the desk that a file can't hold" {
   )
   var child = Child.new()
   child.press("e!{escape}{keys}")
-  desk = copy child.app.desk
+  visit = copy child.app.visit
   expect save_all(edit child.app) fails NotSaved { name: "drawing", reason }
-  expect Fs.files.keys() == ["walker.txt"] and child.app.desk == desk
+  expect Fs.files.keys() == ["walker.txt"] and child.app.visit == visit
   expect child.app.unsaved_names() == ["unnamed"]
 }
 
@@ -334,7 +334,7 @@ test "each file that s names loads as its character, and nothing else is written
     child.press(opening.keys + "!" + strokes.map(stroke => stroke.keys).join(""))
     if ends_at_desk and index == plan.size - 1 { break }
     child.press(escape)
-    if child.app.desk is not none { break }
+    if child.app.visit is not none { break }
   }
 
   child.session.resize((40, 10))
@@ -343,7 +343,7 @@ test "each file that s names loads as its character, and nothing else is written
   if child.session.has_quit() { return }
 
   var drawn = child.app.unsaved_cast().map(index => copy child.app.cast[index].character.poses)
-  if child.app.desk is some(desk) and desk.is_unsaved() {
+  if child.app.visit?.desk is some(desk) and desk.is_unsaved() {
     if desk.first_fault() is not none {
       child.press("s")
       expect child.sees("Couldn't save") and Fs.files.size == before.size + drawn.size

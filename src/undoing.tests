@@ -56,7 +56,7 @@ test "a visit that ends as it began changes no ring, but its changes can be undo
   child.press("n")
   before = copy child.app.turntable
   child.press("e!{backspace}{escape}")
-  expect child.app.desk is none and child.app.turntable == before
+  expect child.app.visit is none and child.app.turntable == before
   child.press("ne{ctrl_z}")
   expect child.marks()[0] == (1, 1, '!') and child.sees("pose 2 of 4")
 }
@@ -72,7 +72,7 @@ data Sight { poses: List<List<Text>>, pose_index: Size, cursor: (Int, Int) }
 
 fn Child.sight(edit self) -> Sight {
   cursor = @cursor()
-  desk = @app.desk else panic("the desk isn't open")
+  desk = @app.visit?.desk else panic("the desk isn't open")
   Sight { poses: desk.now.poses.map(pose => pose.lines()), pose_index: desk.now.pose_index, cursor }
 }
 
@@ -114,7 +114,7 @@ test "every change to a character can be undone, and undoing touches no other" (
 
     before = copy child.app.cast
     child.press(escape)
-    expect child.app.desk is none
+    expect child.app.visit is none
     for i, member in before { expect i == index or child.app.cast[i] == member }
   }
 

@@ -22,7 +22,7 @@ type Page = table | help | desk
 type Screen = showing(Page) | too_small_for(Page) | quit_question | failed_save
 
 fn screen_for(app: App, has_room: Bool) -> Screen {
-  page: Page = if app.desk is not none {
+  page: Page = if app.visit is not none {
     :desk
   } else if app.is_showing_help {
     :help
@@ -52,7 +52,7 @@ pub fn show(edit app: App, delivery: Delivery) {
   claim before ui.every(_, period) { period.ms() == old app.turntable.strobe.flash_ms }
 
   // **A still table.** Nothing at the desk turns the table or moves the dials, nor does leaving it.
-  claim if old app.desk is not none {
+  claim if old app.visit is not none {
     app.turntable.angle == old app.turntable.angle
       and app.turntable.strobe == old app.turntable.strobe
   }
@@ -84,8 +84,8 @@ fn draw(screen: Screen, app: App, columns: Size) {
   match screen {
     :showing(:table) => table_view.show(app, columns)
     :showing(:help) => with_margins(() => help.show(app.looks))
-    :showing(:desk) => if app.desk is some(desk) {
-      with_margins(() => desk_view.show(desk, app.looks))
+    :showing(:desk) => if app.visit is some(visit) {
+      with_margins(() => desk_view.show(visit.desk, app.looks))
     }
     :too_small_for(_) =>
       ui.text("Please make the window bigger, to 80 by 24 or more. Press q to quit.")
@@ -111,7 +111,9 @@ fn handle_keys(screen: Screen, edit app: App, delivery: Delivery) {
       if keys.is_typed(help_keys) or ui.is_pressed(:escape) { app.is_showing_help = false }
     }
     :showing(:desk) => keys.take_every_key((key, mods) => {
-      if edit app.desk is some(desk) and desk_view.press(edit desk, key, mods) { app.leave_desk() }
+      if edit app.visit is some(visit) and desk_view.press(edit visit.desk, key, mods) {
+        app.leave_desk()
+      }
     })
     :too_small_for(:desk) => quit_view.handle_quit_key(edit app)
     :quit_question => quit_view.handle_answer(edit app)
