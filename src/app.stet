@@ -32,32 +32,43 @@ pub type App {
 }
   claim @selected < @turntable.rings.size
 
-  // **Only a flash turns the table.** This and the next two cover any action that's added later.
-  claim every method except [flash] { @turntable.angle == old @turntable.angle }
-
-  // **Still figures.** They only change when a child asks for other figures or rings, or draws.
-  claim every method except [add_figures, swap_character, set_ring_count, leave_desk, mark_saved] {
-    have_same_figures(@turntable.rings, old @turntable.rings)
+  // Each ring has a copy of its character in the cast, so either one will do.
+  claim every i, ring in @turntable.rings {
+    @cast_indexes[i] < @cast.size and ring.character == @cast[@cast_indexes[i]].character
   }
 
-  // Even then, the rings that weren't chosen stay as they are. A drawing may be on several.
-  claim every method except [flash, set_ring_count, leave_desk, mark_saved] {
-    @turntable.rings.size == old @turntable.rings.size and every i, ring in @turntable.rings {
-      i == old @selected or ring == (old @turntable.rings)[i]
+  // The rest cover any action that's added later. Only `leave_desk` and `mark_saved` change a
+  // character, which may be on any ring, and each has its own claims on what that does to them.
+
+  // **Only a flash turns the table.**
+  claim every method except [flash] { @turntable.angle == old @turntable.angle }
+
+  // Nothing else adds or removes a ring. The next two claims are about the rings that stay.
+  claim every method except [set_ring_count] { @turntable.rings.size == old @turntable.rings.size }
+
+  // **Still figures.** The next claim keeps `add_figures` and `swap_character` to the chosen ring.
+  claim every method except [add_figures, swap_character, leave_desk, mark_saved] {
+    every i, ring in @turntable.rings {
+      if (old @turntable.rings).get(i) is some(was) { have_same_figures(ring, was) }
     }
   }
 
-  // Nothing else forgets a change, not even a save.
+  // The other rings are left alone. A flash moves their eyes, but is held to the claim above.
+  claim every method except [flash, leave_desk, mark_saved] {
+    every i, ring in @turntable.rings {
+      if (old @turntable.rings).get(i) is some(was) { i == old @selected or ring == was }
+    }
+  }
+
+  // Only leaving the desk alters what there is to undo. Not even a save forgets a change.
   claim every method except [leave_desk] {
     @cast.size == old @cast.size
       and every i, member in @cast { member.history.past == (old @cast)[i].history.past }
   }
 
 // A figure's pose and its place on the table follow from just these.
-spec fn have_same_figures(rings: [Ring], others: [Ring]) -> Bool {
-  rings.size == others.size and every i, ring in rings {
-    ring.character == others[i].character and ring.count == others[i].count
-  }
+spec fn have_same_figures(ring: Ring, other: Ring) -> Bool {
+  ring.character == other.character and ring.count == other.count
 }
 
 // With the built-in characters, these show three illusions at once: one ring walks in place, one
@@ -122,8 +133,9 @@ pub fn App.add_figures(edit self, more: i8) {
 }
 
 pub fn App.swap_character(edit self) {
-  @cast_indexes[@selected] = (@cast_indexes[@selected] + 1) % @cast.size
-  @turntable.rings[@selected] = Ring.new(@cast[@cast_indexes[@selected]].character, @ring().count)
+  cast_index = (@cast_indexes[@selected] + 1) % @cast.size
+  @turntable.rings[@selected] = Ring.new(@cast[cast_index].character, @ring().count)
+  @cast_indexes[@selected] = cast_index
 }
 
 // Rings come and go on the inside, and the others stay as they are.
