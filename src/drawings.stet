@@ -49,17 +49,20 @@ spec fn is_as_drawn(pose: [Text], lines: [Str]) -> Bool {
   }
 }
 
-pub fn read_poses(text: Str) -> Poses {
+// What a text holds, with the number of the line on which each pose begins.
+pub data Reading { poses: Poses, first_line_numbers: List<Int> }
+
+pub fn read_text(text: Str) -> Reading {
   // **As drawn.** What's between the dividers becomes the poses, in order, and no mark is lost.
   claim if succeeds {
     drawings = text.lines().split_where(is_divider)
-    result.size <= drawings.size and every i, lines in drawings {
-      is_as_drawn(if i < result.size { result[i] } else { [] }, lines)
+    result.poses.size <= drawings.size and every i, lines in drawings {
+      is_as_drawn(if i < result.poses.size { result.poses[i] } else { [] }, lines)
     }
   }
 
   drawings = text.lines().split_where(is_divider)
-  var poses = List<Pose>(), line_number = 1
+  var poses = List<Pose>(), first_line_numbers = List<Int>(), line_number = 1
   for index, lines in drawings {
     invariant poses.size == index and every i, pose in poses { is_as_drawn(pose, drawings[i]) }
 
@@ -70,25 +73,18 @@ pub fn read_poses(text: Str) -> Poses {
     if poses.size == max_figures { fail BadDrawing { line_number, mistake: :too_many_poses } }
 
     poses.push(read_pose(lines, line_number))
+    first_line_numbers.push(line_number)
     line_number += lines.size + 1
   }
 
-  poses
+  Reading { poses, first_line_numbers }
 }
+
+pub fn read_poses(text: Str) -> Poses { read_text(text).poses }
 
 // The poses as a file has them.
 pub fn write_poses(poses: [List<Text>]) -> Text {
   poses.map(pose => pose.join("\n") + "\n").join("next\n")
-}
-
-// The number of the line on which each pose begins.
-pub fn first_line_numbers(text: Str) -> List<Int> {
-  var numbers: List<Int> = [1]
-  for index, line in text.lines() {
-    if is_divider(line) { numbers.push(index + 2) }
-  }
-
-  numbers
 }
 
 fn read_pose(lines: [Str], first_line_number: Int) -> Pose {

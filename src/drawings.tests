@@ -1,7 +1,7 @@
 fn is_refused(text: Str, line_number: Int, mistake: Mistake) -> Bool {
-  poses = read_poses(text) catch e { return e == BadDrawing { line_number, mistake } }
-  _ = Character.new("any", poses) catch e {
-    return mistake is :too_wide and first_line_numbers(text)[e.pose_index] + e.row == line_number
+  reading = read_text(text) catch e { return e == BadDrawing { line_number, mistake } }
+  _ = Character.new("any", reading.poses) catch e {
+    return mistake is :too_wide and reading.first_line_numbers[e.pose_index] + e.row == line_number
   }
 
   false

@@ -61,9 +61,9 @@ fn read_file(file: cli.File, file_index: Size) -> Sheet {
   }
 
   text = drawings.decode(content) catch e { fail refusal(file, e) }
-  poses = drawings.read_poses(text) catch e { fail refusal(file, e) }
-  starts = drawings.first_line_numbers(text)[..poses.size].map(number => (file_index, number))
-  Sheet { name: name_of(file.text()), poses, starts }
+  reading = drawings.read_text(text) catch e { fail refusal(file, e) }
+  starts = reading.first_line_numbers.map(number => (file_index, number))
+  Sheet { name: name_of(file.text()), poses: reading.poses, starts }
 }
 
 fn refusal(file: cli.File, bad: BadDrawing) -> LoadFailure {
