@@ -8,6 +8,13 @@ pub data Landing {
   offset: Travel,  // how far from that spot it lands, which is how far the figure seems to move
 }
 
+// Whether the figure seems to move the way that the table really spins.
+pub fn Landing.is_forward(self, step: Travel) -> Bool {
+  require @offset != 0
+
+  (@offset > 0) == (step > 0)
+}
+
 pub type Prediction = follows(Landing) | ambiguous(clockwise: Landing, counterclockwise: Landing)
 
 // Where the figure that many places away lands. Counting on past the end of the ring comes back to
@@ -54,6 +61,6 @@ pub fn apparent_motion(step: Travel, count: FigureCount) -> Motion {
   match predict(step, count) {
     :ambiguous(_, _) => :ambiguous
     :follows(nearest) if nearest.offset == 0 => :in_place
-    :follows(nearest) => if (nearest.offset > 0) == (step > 0) { :forward } else { :backward }
+    :follows(nearest) => if nearest.is_forward(step) { :forward } else { :backward }
   }
 }

@@ -20,14 +20,20 @@ pub fn headline(ring: Ring, step: Travel) -> Text {
 
   :follows(nearest) = eye.predict(step, ring.count) else return "Splits! Direction: ambiguous"
 
+  if nearest.offset == 0 {
+    return if pose_order(ring, nearest.places) is :same {
+      "Stands frozen"
+    } else {
+      "Walks in place"
+    }
+  }
+
   is_slow = 5 * nearest.offset.abs() <= gap(ring.count)
   arrow = spin_arrow(nearest.offset > 0)
-  match eye.apparent_motion(step, ring.count) {
-    :in_place if pose_order(ring, nearest.places) is :same => "Stands frozen"
-    :in_place => "Walks in place"
-    :forward => if is_slow { "Drifts forward {arrow}" } else { "Runs forward {arrow}" }
-    :backward => if is_slow { "Crawls backward {arrow}" } else { "Runs backward {arrow}" }
-    :ambiguous => panic("the eye only follows one figure when there's no tie")
+  if nearest.is_forward(step) {
+    if is_slow { "Drifts forward {arrow}" } else { "Runs forward {arrow}" }
+  } else {
+    if is_slow { "Crawls backward {arrow}" } else { "Runs backward {arrow}" }
   }
 }
 
@@ -89,14 +95,17 @@ fn what_the_eye_does(ring: Ring, step: Travel) -> Text {
   }
 
   is_same_figure = ring.figure_at(nearest.places) == ring.watched
+  if nearest.offset == 0 {
+    if is_same_figure { return "The same figure comes right back to its spot." }
+    return "Another figure lands on the very same spot, and your eye thinks they're one."
+  }
+
   who = if is_same_figure { "The same figure" } else { "Another figure" }
   distance = amount(nearest.offset, gap(ring.count), "gap")
-  match eye.apparent_motion(step, ring.count) {
-    :in_place if is_same_figure => "The same figure comes right back to its spot."
-    :in_place => "Another figure lands on the very same spot, and your eye thinks they're one."
-    :forward => "{who} lands just {distance} ahead, so your eye goes on to it."
-    :backward => "{who} lands just {distance} behind, so your eye jumps back to it."
-    :ambiguous => panic("the eye only follows one figure when there's no tie")
+  if nearest.is_forward(step) {
+    "{who} lands just {distance} ahead, so your eye goes on to it."
+  } else {
+    "{who} lands just {distance} behind, so your eye jumps back to it."
   }
 }
 
