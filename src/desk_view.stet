@@ -114,18 +114,24 @@ fn draw_ghost(edit frame: Frame, ghost: Sketch, pose: Sketch, looks: Looks) {
 // Returns true if the child asks to go back to the table.
 pub fn press(edit desk: Desk, key: Key, mods: Mods) -> Bool {
   // **Only on y.** A file is replaced only at a yes to the question about that file.
-  claim before saving.save_over(_, name) {
-    old desk.status is :replacing(asked) and asked == name and key is :char('y' | 'Y')
+  claim before saving.save_desk(_, name, if_taken) {
+    if if_taken is :replace {
+      old desk.status is :replacing(asked) and asked == name and key is :char('y' | 'Y')
+    }
   }
 
   // **Only when asked.** A new file is only made at Enter, after a name has been asked for.
-  claim before saving.save_new(_, name) {
-    old desk.status is :naming(typed) and typed == name and key is :enter
+  claim before saving.save_desk(_, name, if_taken) {
+    if if_taken is not :replace {
+      old desk.status is :naming(typed) and typed == name and key is :enter
+    }
   }
 
   match replace(edit desk.status, :drawing) {
     :naming(typed) => press_in_name(edit desk, typed, key, mods)
-    :replacing(name) => if keys.answer(key, mods) is :yes { saving.save_over(edit desk, name) }
+    :replacing(name) => if keys.answer(key, mods) is :yes {
+      saving.save_desk(edit desk, name, :replace)
+    }
     :typed_in_last_column if is_backspace(key, mods) => desk.rub_out(desk.now.column)
     _ if (key, mods) is (:escape, :plain) => return true
     else => press_on_grid(edit desk, key, mods)
@@ -137,7 +143,7 @@ pub fn press(edit desk: Desk, key: Key, mods: Mods) -> Bool {
 fn press_in_name(edit desk: Desk, take typed: Text, key: Key, mods: Mods) {
   match (key, mods) {
     (:escape, :plain) => return
-    (:enter, :plain) if saving.is_name(typed) => return saving.save_new(edit desk, typed)
+    (:enter, :plain) if saving.is_name(typed) => return saving.save_desk(edit desk, typed, :ask)
     (:char(char), :plain) if saving.is_name("{typed}{char}") => typed.push_char(char)
     _ if is_backspace(key, mods) => _ = typed.pop()
     else => {}

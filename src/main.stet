@@ -18,21 +18,16 @@ import ./view
 // past the desk's question.
 claim never uses files except [io.read, io.save_new, io.save]
 claim never uses io.read except [loading.load]
-claim never uses io.save_new except [saving.save_new, saving.save_under_free_name]
-claim never uses io.save except [saving.save_over]
-claim never uses saving.save_over except [desk_view.press]
+claim never uses io.save_new except [saving.save_desk, saving.save_under_free_name]
+claim never uses io.save except [saving.save_desk]
+claim never uses saving.save_desk except [desk_view.press]
 
-// **Only when asked.** Each way to a new file is past a key that asks for it.
-claim never uses saving.save_new except [desk_view.press]
+// **Only when asked.** The other way to a new file is past a key that asks for it.
 claim never uses saving.save_under_free_name except [saving.save_all]
 claim never uses saving.save_all except [view.show]
 
 // A drawing only counts as saved once it has been.
-claim never uses desks.Desk.mark_saved except [
-  saving.save_new,
-  saving.save_over,
-  saving.save_open_desk,
-]
+claim never uses desks.Desk.mark_saved except [saving.save_desk, saving.save_open_desk]
 
 claim never uses app.App.mark_saved except [saving.save_member]
 

@@ -26,29 +26,33 @@ pub fn ask_for_name(edit desk: Desk) {
   desk.status = :naming(if is_own_name(desk.name) { desk.name } else { "" })
 }
 
+// What a save does if something already has the name.
+pub type IfTaken = ask | replace
+
 // Only the disk can say whether the name is free, in the same step as it's taken.
-pub fn save_new(edit desk: Desk, name: Str) {
-  claim before io.save_new(_, content, _) { content == (old desk).text().bytes }
+pub fn save_desk(edit desk: Desk, name: Str, if_taken: IfTaken) {
+  // It's the desk's drawing that's written, and a file is only replaced if the caller says so.
+  claim before io.save_new(_, content, _) {
+    if_taken is :ask and content == (old desk).text().bytes
+  }
+
+  claim before io.save(_, content, _) {
+    if_taken is :replace and content == (old desk).text().bytes
+  }
 
   // It only counts as saved once it's on the disk, and a failure leaves the drawing alone.
   claim desk.now.poses == old desk.now.poses
-  claim desk.history.kept == old desk.history.kept or io.save_new returned _
+  claim desk.history.kept == old desk.history.kept or io.save_new returned _ or io.save returned _
 
-  io.save_new("./{name}.txt", desk.text(), wait: longest_wait) catch e {
-    desk.status = if e.reason is :exists { :replacing(name) } else { :failed(name, "{e.reason}") }
-    return
-  }
-
-  desk.mark_saved(name)
-}
-
-pub fn save_over(edit desk: Desk, name: Str) {
-  claim before io.save(_, content, _) { content == (old desk).text().bytes }
-  claim desk.now.poses == old desk.now.poses
-  claim desk.history.kept == old desk.history.kept or io.save returned _
-
-  io.save("./{name}.txt", desk.text()) catch e {
-    desk.status = :failed(name, "{e.reason}")
+  path: Path = "./{name}.txt"
+  {
+    match if_taken {
+      :ask => io.save_new(path, desk.text(), wait: longest_wait)
+      :replace => io.save(path, desk.text())
+    }
+  } catch e {
+    should_ask = e.reason is :exists and if_taken is :ask
+    desk.status = if should_ask { :replacing(name) } else { :failed(name, "{e.reason}") }
     return
   }
 
