@@ -1,5 +1,5 @@
 // The state of the toy, and what a child can do to it.
-import ./desks { Desk, History }
+import ./desks { Desk, History, NotSaved }
 import ./drawings { Character }
 import ./eye
 import ./paints { Looks }
@@ -17,7 +17,7 @@ pub type Visit {
 }
 
 // How far leaving has got, since q found a drawing that isn't saved.
-pub type Quitting = no | asking | failed(name: Text, reason: Text) | saved(names: List<Text>)
+pub type Quitting = no | asking | failed(NotSaved) | saved(names: List<Text>)
 
 pub type App {
   pub readonly turntable: Turntable,

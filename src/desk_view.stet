@@ -67,7 +67,7 @@ pub fn show(desk: Desk, looks: Looks) {
       ui.text("Press y to replace it, or any other key to go back.")
     }
     :saved => say("Saved as {desk.name}.txt.")
-    :failed(name, reason) => say("Couldn't save {name}.txt: {reason}.")
+    :failed(not_saved) => say(not_saved.sentence())
   }
 }
 

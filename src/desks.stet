@@ -30,6 +30,11 @@ pub data History {
 // What a file can't hold.
 pub type Fault = blank_pose | divider(Row)
 
+// A save that failed, by Ctrl-S or on the way out.
+pub data NotSaved { name: Text, reason: Text }
+
+pub fn NotSaved.sentence(self) -> Text { "Couldn't save {@name}.txt: {@reason}." }
+
 // What the last key led to. It only lasts until the next key, whose meaning it may change.
 pub type Status =
   | drawing
@@ -38,7 +43,7 @@ pub type Status =
   | naming(typed: Text)
   | replacing(name: Text)
   | saved
-  | failed(name: Text, reason: Text)
+  | failed(NotSaved)
 
 pub type Desk {
   pub readonly name: Text,

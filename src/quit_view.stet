@@ -1,6 +1,7 @@
 // What q does, and the screens that it leads to when a drawing isn't saved.
 import extra/term_ui as ui
 import ./app { App }
+import ./desks { NotSaved }
 import ./keys
 import ./paints
 import ./saving
@@ -14,9 +15,9 @@ pub fn show_question(app: App) {
   ui.text("Not saved: {app.unsaved_names().join(", ")}", style: paints.faint)
 }
 
-pub fn show_failed_save(name: Str, reason: Str) {
+pub fn show_failed_save(not_saved: NotSaved) {
   ui.label("")
-  ui.text("Couldn't save {name}.txt: {reason}.", style: paints.key)
+  ui.text(not_saved.sentence(), style: paints.key)
   ui.text("Press any key to go back.")
 }
 
@@ -37,7 +38,7 @@ pub fn go_back_at_any_key(edit app: App) { keys.take_every_key((_, _) => app.qui
 
 fn save_and_quit(edit app: App) {
   names = saving.save_all(edit app) catch e {
-    app.quitting = :failed(e.name, e.reason)
+    app.quitting = :failed(e)
     return
   }
 

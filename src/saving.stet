@@ -1,7 +1,7 @@
 // Saves drawings as NAME.txt, in the folder that the toy was started in.
 import io
 import ./app { App }
-import ./desks { Desk }
+import ./desks { Desk, NotSaved }
 import ./drawings
 
 const max_name_size = 20
@@ -52,14 +52,17 @@ pub fn save_desk(edit desk: Desk, name: Str, if_taken: IfTaken) {
     }
   } catch e {
     should_ask = e.reason is :exists and if_taken is :ask
-    desk.status = if should_ask { :replacing(name) } else { :failed(name, "{e.reason}") }
+    desk.status = if should_ask {
+      :replacing(name)
+    } else {
+      :failed(NotSaved { name, reason: "{e.reason}" })
+    }
+
     return
   }
 
   desk.mark_saved(name)
 }
-
-pub data NotSaved { name: Text, reason: Text }
 
 // Saves each character that quitting would lose, and returns the names that their files got. If one
 // fails, those before it stay saved.

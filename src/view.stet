@@ -2,6 +2,7 @@
 import extra/term_ui as ui
 import ./app { App }
 import ./desk_view
+import ./desks { NotSaved }
 import ./help
 import ./keys
 import ./pacing { Delivery }
@@ -19,7 +20,7 @@ const help_keys: Str = "?hH"
 // Where the child is, behind any question.
 type Page = table | help | desk
 
-type Screen = showing(Page) | too_small_for(Page) | quit_question | failed_save
+type Screen = showing(Page) | too_small_for(Page) | quit_question | failed_save(NotSaved)
 
 fn screen_for(app: App, has_room: Bool) -> Screen {
   page: Page = if app.visit is not none {
@@ -32,7 +33,7 @@ fn screen_for(app: App, has_room: Bool) -> Screen {
 
   match app.quitting {
     :asking => :quit_question
-    :failed(_, _) => :failed_save
+    :failed(not_saved) => :failed_save(not_saved)
     :no | :saved(_) => if has_room { :showing(page) } else { :too_small_for(page) }
   }
 }
@@ -90,9 +91,7 @@ fn draw(screen: Screen, app: App, columns: Size) {
     :too_small_for(_) =>
       ui.text("Please make the window bigger, to 80 by 24 or more. Press q to quit.")
     :quit_question => with_margins(() => quit_view.show_question(app))
-    :failed_save => if app.quitting is :failed(name, reason) {
-      with_margins(() => quit_view.show_failed_save(name, reason))
-    }
+    :failed_save(not_saved) => with_margins(() => quit_view.show_failed_save(not_saved))
   }
 }
 
@@ -117,6 +116,6 @@ fn handle_keys(screen: Screen, edit app: App, delivery: Delivery) {
     })
     :too_small_for(:desk) => quit_view.handle_quit_key(edit app)
     :quit_question => quit_view.handle_answer(edit app)
-    :failed_save => quit_view.go_back_at_any_key(edit app)
+    :failed_save(_) => quit_view.go_back_at_any_key(edit app)
   }
 }
