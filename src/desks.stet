@@ -1,13 +1,12 @@
 // The drawing desk: one character's poses, a cursor, and the way back to how the character came.
-import ./drawings { Character, Poses, max_pose_columns, max_pose_rows }
+import ./drawings { Character, Poses, max_pose_columns, max_pose_rows, max_poses }
 import ./sketches { Column, Row, Sketch }
-import ./turns { max_figures }
 
 // The name of a new character, until it's saved.
 pub const unnamed: Str = "unnamed"
 
 // Versions share the poses that they have in common, since every key copies the whole desk.
-pub type Sketches = List<Frozen<Sketch>> where 1 <= it.size <= max_figures
+pub type Sketches = List<Frozen<Sketch>> where 1 <= it.size <= max_poses
 
 // The drawing at one moment, and where the child is in it.
 pub type Version {
@@ -140,7 +139,7 @@ fn Desk.redraw(edit self, take pose: Sketch) {
 }
 
 pub fn Desk.copy_pose(edit self) {
-  if @now.poses.size == max_figures { return }
+  if @now.poses.size == max_poses { return }
   @remember()
   @now.poses.insert(@now.pose_index + 1, @now.poses[@now.pose_index])
   @now.pose_index += 1

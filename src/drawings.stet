@@ -2,17 +2,19 @@
 // "next" between them.
 import unicode
 import extra/tui
-import ./turns { max_figures }
+import ./turns
 
 // The side strip has to fit three poses side by side.
 pub const max_pose_columns = 12
 pub const max_pose_rows = 6
 
+// No ring could show more poses than it has figures.
+pub const max_poses = turns.max_figures
+
 // A pose's lines, from the top. Blank lines above it count, and those below it are left out.
 pub type Pose = List<Text> where 1 <= it.size <= max_pose_rows
 
-// No ring could show more poses than it has figures.
-pub type Poses = List<Pose> where 1 <= it.size <= max_figures
+pub type Poses = List<Pose> where 1 <= it.size <= max_poses
 
 pub table Mistake  | message: LogLine {
   blank_pose       | "this pose has nothing drawn in it"
@@ -70,7 +72,7 @@ pub fn read_text(text: Str) -> Reading {
     is_leftover = index == drawings.size - 1 and lines.all(line => line.is_blank())
     if is_leftover and not poses.is_empty() { break }
 
-    if poses.size == max_figures { fail BadDrawing { line_number, mistake: :too_many_poses } }
+    if poses.size == max_poses { fail BadDrawing { line_number, mistake: :too_many_poses } }
 
     poses.push(read_pose(lines, line_number))
     first_line_numbers.push(line_number)

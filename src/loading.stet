@@ -2,7 +2,6 @@
 import cli
 import io
 import ./drawings { BadDrawing, Character, Poses }
-import ./turns
 
 // This is far more than the largest character needs, so a larger file isn't a drawing.
 const max_file_bytes = 1 << 20
@@ -40,7 +39,7 @@ fn gather(files: [cli.File]) -> List<Sheet> {
     sheet = read_file(file, file_index)
     if sheet.poses.size == 1 and loose_index is some(index) {
       edit gathered = sheets[index]
-      if gathered.poses.size == turns.max_figures {
+      if gathered.poses.size == drawings.max_poses {
         fail LoadFailure { message: "{file}: {drawings.Mistake.too_many_poses.message}" }
       }
 
