@@ -15,8 +15,6 @@ import ./table_view
 const min_columns = 74
 const min_rows = 20
 
-const help_keys: Str = "?hH"
-
 // Where the child is, behind any question.
 type Page = table | help | desk
 
@@ -102,12 +100,12 @@ fn handle_keys(screen: Screen, edit app: App, delivery: Delivery) {
   match screen {
     :showing(:table) | :too_small_for(:table) => {
       quit_view.handle_quit_key(edit app)
-      if keys.is_typed(help_keys) { app.is_showing_help = true }
+      handle_help_keys(edit app)
       table_view.handle_keys(edit app, delivery, is_showing: screen is :showing(_))
     }
     :showing(:help) | :too_small_for(:help) => {
       quit_view.handle_quit_key(edit app)
-      if keys.is_typed(help_keys) or ui.is_pressed(:escape) { app.is_showing_help = false }
+      handle_help_keys(edit app)
     }
     :showing(:desk) => keys.take_every_key((key, mods) => {
       if edit app.visit is some(visit) and desk_view.press(edit visit.desk, key, mods) {
@@ -118,4 +116,9 @@ fn handle_keys(screen: Screen, edit app: App, delivery: Delivery) {
     :quit_question => quit_view.handle_answer(edit app)
     :failed_save(_) => quit_view.go_back_at_any_key(edit app)
   }
+}
+
+fn handle_help_keys(edit app: App) {
+  if keys.is_typed("?hH") { app.is_showing_help = not app.is_showing_help }
+  if ui.is_pressed(:escape) { app.is_showing_help = false }
 }
