@@ -35,7 +35,7 @@ These are the ones that neither SPEC.md nor README.md gives.
 - The table and the strip are sized for the largest character that `c` can reach, so only a new window size, or coming back from the desk with a changed drawing, changes them. The outer ring keeps just inside the rim, and the inner rings stay where they started, even if a larger character then overlaps them.
 - A blue figure is drawn over all but the yellow one. Among the rest, and between the two blue ones of a tie, the one that's lower on the screen covers. A figure that's both watched and predicted is yellow.
 - With 16 colors, no ring's clay is yellow or any shade of blue. With none, the watched and predicted figures are bold too, and the strip and the help use the same looks as the table. A drawing's spaces take neither look, and its block characters, such as █, aren't reversed.
-- A window under 74 by 20 shows a request for more room, in place of the help too, and the desk can't be opened or drawn on. `q` works there even at the desk, and counts the desk's drawing when it decides whether to ask.
+- A window under 74 by 20 shows a request for more room, in place of the help too, and the desk can't be opened or drawn on. The table's other keys still work, though never behind the help or the desk. `q` works there even at the desk, and counts the desk's drawing when it decides whether to ask.
 - In any larger window, only a character's name is ever cut short. If the strip is short of rows, it drops its diagram, then its dividing rows, and then, only to make room for the poses that are left out, its sentence on the poses' order. Under 89 columns, the line of keys has shorter words, and under 80 it offers `e` and `d` together.
 
 ### Loading
@@ -58,7 +58,7 @@ These are the ones that neither SPEC.md nor README.md gives.
 - A name has 1 to 20 English letters, digits, `-` or `_`, with no `-` first, and other keys are ignored. Ctrl-S offers the character's name if it qualifies and isn't "unnamed". Typing adds to it, and Backspace takes from its end.
 - A drawing that's on the desk is saved with the margin that the desk shows.
 - A name is taken if anything has it, even a folder, a link or a file that the toy has just saved. A link is never saved over or through.
-- When the desk asks about replacing a file, any key but `y` goes back to the drawing. So does a failed Ctrl-S, which says why and doesn't rename the character.
+- The desk asks before it saves under a name that's taken, and any key but `y` goes back to the drawing. So does a failed Ctrl-S, which says why and doesn't rename the character.
 - A character isn't saved if `c` reaches it and it differs from its last save, or from how it came if it has none. A shared margin is no difference, and nor is another character's being saved over its file. A toy that's playing plays on behind `q`'s question.
 - `s` saves in the order that the question lists, with the desk's drawing last, and then exits with 0. A long name loses its end to make room for a number, so that Ctrl-S would still take it.
 - `s` stops at the first write that fails, or at a drawing on the desk with a blank pose or a row that only says `next`, where it names the pose. The next key only goes back. Characters that were written count as saved and have their files' names, but get no `Saved` line, then or later.
