@@ -17,6 +17,9 @@ pub type Delivery = sent | unsent | stuck
 // A beat is one flash even if it comes late, so a slow terminal can't spoil the illusion. The timer
 // is dropped while a view is stuck, and so it starts on a whole interval afterward.
 pub fn keep_beat(edit app: App, delivery: Delivery) {
+  // This keeps the proof quick that q loses no drawing, since keys are read after the timer.
+  claim app.cast == old app.cast and app.visit == old app.visit
+
   is_playing = not app.is_paused and app.visit is none and delivery is not :stuck
   if is_playing and ui.every("flash", app.turntable.strobe.interval()) {
     app.flash()

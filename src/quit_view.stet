@@ -22,6 +22,8 @@ pub fn show_failed_save(not_saved: NotSaved) {
 }
 
 pub fn handle_quit_key(edit app: App) {
+  claim before ui.quit() { (old app).is_all_saved() }
+
   if not keys.is_typed("qQ") { return }
   if app.unsaved_names().is_empty() { ui.quit() } else { app.quitting = :asking }
 }
